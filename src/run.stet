@@ -1,0 +1,18 @@
+// Runs, which are the repeated timings of one benchmark.
+import ./timing { Timing }
+
+// With fewer timings than this, a stray one could be the median.
+pub const min_timings = 3
+
+pub type Run = List<Timing> where it.size >= min_timings
+
+// Returns the middle timing, or the faster of the middle two, since disturbances mostly add time.
+pub fn median(timings: [Timing]) -> Timing {
+  require timings.size > 0
+
+  timings.sorted()[(timings.size - 1) / 2]
+}
+
+expect median([30, 10, 20]) == 20
+expect median([40, 10, 30, 20]) == 20
+expect median([10, 9_000_000, 11]) == 11
