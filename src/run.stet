@@ -10,6 +10,11 @@ pub type Run = List<Timing> where it.size >= min_timings
 pub fn median(timings: [Timing]) -> Timing {
   require timings.size > 0
 
+  // It's one of the timings, and at least half of them are on each side of it.
+  claim timings.has(result)
+  claim 2 * timings.count(each => each <= result) >= timings.size
+  claim 2 * timings.count(each => each >= result) > timings.size
+
   timings.sorted()[(timings.size - 1) / 2]
 }
 
