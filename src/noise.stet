@@ -1,0 +1,70 @@
+// Learns how much a benchmark varies when nothing has changed.
+//
+// The sums are on logarithms, so that a difference is a ratio. Each estimate is a median, which a
+// few stray timings, stray builds or real steps hardly move.
+import sorted
+import ./run { Run }
+import ./timing { Timing }
+
+const million = 1_000_000
+
+// Older builds are forgotten, so that the noise follows the machine.
+pub const max_builds = 40
+
+// The standard deviation of a build's median, in millionths of that median. The logarithm of a
+// Timing is under 44, which keeps every estimate within this range.
+pub type Noise = Int where 0 <= it <= 1000 * million
+
+// Learns from the timings of consecutive builds, oldest first.
+pub fn learn(builds: [Run]) -> Noise {
+  require builds.size >= 2
+
+  // An estimate from few builds can be far too low, so it's widened until there are more.
+  caution = 1.0 + 6.0 / F64(builds.size - 1)
+  measured = max(between_builds(builds), middle(builds.map(within_build)))
+  deviation = max(measured * caution, from_timer(builds))
+  (deviation * F64(million)).round().to_int(0, 1000 * million) else panic("noise is in range")
+}
+
+// Goes by the changes from each build to the next, less their usual size. A step then spoils just
+// one change and a steady drift none, so neither is learned as noise.
+fn between_builds(builds: [Run]) -> F64 {
+  levels = builds.map(timings => logarithm(run.median(timings)))
+  changes = List.filled_by(levels.size - 1, at => levels[at + 1] - levels[at])
+  standard_deviation(changes) / F64(2).sqrt()
+}
+
+// The standard error of one build's median.
+fn within_build(timings: Run) -> F64 {
+  1.2533 * standard_deviation(timings.map(logarithm)) / F64(timings.size).sqrt()
+}
+
+// With a coarse timer most medians tie, so the other estimates are 0, though a median can still
+// flip by a whole tick. This makes two deviations a little more than one tick.
+fn from_timer(builds: [Run]) -> F64 {
+  // Timings that never vary say nothing about the timer.
+  varied = builds.count(timings => timings.min() != timings.max())
+  if 2 * varied <= builds.size { return 0.0 }
+
+  var tick = 0
+  for timings in builds {
+    for each in timings { tick = tick.gcd(each) }
+  }
+
+  0.55 * F64(tick) / middle(builds.map(timings => F64(run.median(timings))))
+}
+
+// Estimated from the median absolute deviation, as for a normal distribution.
+fn standard_deviation(values: [F64]) -> F64 {
+  center = middle(values)
+  1.4826 * middle(values.map(value => (value - center).abs()))
+}
+
+fn middle(values: [F64]) -> F64 {
+  quantiles = sorted.quantiles(values, [0.5]) else panic("there are values, and all are numbers")
+  quantiles[0]
+}
+
+pub fn logarithm(time: Timing) -> F64 { F64(time).ln() }
+
+pub fn as_fraction(noise: Noise) -> F64 { F64(noise) / F64(million) }
