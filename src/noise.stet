@@ -6,7 +6,7 @@ import sorted
 import ./run { Run }
 import ./timing { Timing }
 
-const million = 1_000_000
+pub const million = 1_000_000
 
 // Older builds are forgotten, so that the noise follows the machine.
 pub const max_builds = 40

@@ -1,0 +1,113 @@
+// Compares builds with a reference. A build is just its median here, so it has a single vote.
+import ./noise { Noise, million }
+import ./run
+import ./timing { Timing }
+
+// A reference is the median of this many builds.
+pub const reference_builds = 5
+
+// However quiet a benchmark is, a change of up to 2% is ignored. This is in millionths.
+const min_change = 20_000
+
+// A rule finds a slowdown if `votes` of the last `builds` are more than `deviations` too slow.
+// The first is quick to see a large change, and the second sees a smaller one in the end.
+pub table Rule | deviations: u8 | votes: Size | builds: Size {
+  sharp        | 3              | 3           | 4
+  sustained    | 2              | 8           | 10
+}
+
+pub type Finding =
+  | steady
+  | maybe_faster
+  | maybe_slower
+  | maybe_fixed  // A rule holds, but the latest build is fine.
+  | slower       // This is the alarm.
+
+// True if there's no sign of a slowdown.
+pub fn Finding.is_calm(self) -> Bool { self is :steady | :maybe_faster }
+
+// What builds are compared with.
+pub data Yardstick { reference: Timing, noise: Noise }
+
+// The largest change that this rule puts down to noise, in millionths.
+pub fn Yardstick.tolerance(self, rule: Rule) -> Int { max(min_change, rule.deviations * @noise) }
+
+pub fn Yardstick.is_slow(self, median: Timing, rule: Rule) -> Bool {
+  exceeds(median, @reference, @tolerance(rule))
+}
+
+fn Yardstick.is_fast(self, median: Timing, rule: Rule) -> Bool {
+  exceeds(@reference, median, @tolerance(rule))
+}
+
+fn exceeds(slower: Timing, faster: Timing, millionths: Int) -> Bool {
+  i128(slower - faster) * million > i128(faster) * millionths
+}
+
+fn Yardstick.missing_votes(self, voters: [Timing], rule: Rule) -> Int {
+  rule.votes - voters.last_items(rule.builds).count(median => @is_slow(median, rule))
+}
+
+// `voters` are the builds since the reference was set, oldest first. `latest` is the last of them,
+// or if there are none yet, the last build that the reference was made from.
+pub fn Yardstick.judge(self, voters: [Timing], latest: Timing) -> Finding {
+  // An alarm takes three builds that are each over 2% slower than the reference.
+  claim if result is :slower { voters.count(median => 100 * median > 102 * @reference) >= 3 }
+
+  missing = min(@missing_votes(voters, :sharp), @missing_votes(voters, :sustained))
+  if missing <= 0 {
+    return if @is_slow(latest, :sustained) { :slower } else { :maybe_fixed }
+  }
+
+  if missing == 1 or @is_slow(latest, :sharp) { return :maybe_slower }
+  if @is_fast(latest, :sharp) { :maybe_faster } else { :steady }
+}
+
+// Returns the new reference, if the last builds confirm an improvement.
+pub fn Yardstick.improvement(self, voters: [Timing]) -> Timing? {
+  claim if result is some(level) {
+    level < @reference and voters.count(median => median <= level) >= 3
+  }
+
+  recent = voters.last_items(reference_builds)
+  if recent.size < reference_builds { return none }
+  if recent.all(median => @is_fast(median, :sustained)) { run.median(recent) } else { none }
+}
+
+// Returns how slow the benchmark is now, going by those of the last builds that are slow. Either
+// rule leaves at least three of them.
+pub fn Yardstick.slow_level(self, voters: [Timing]) -> Timing {
+  require @judge(voters, voters.last() else @reference) is :slower
+  claim result > @reference
+
+  run.median(voters.last_items(reference_builds).filter(median => @is_slow(median, :sustained)))
+}
+
+// Whatever one build measures, it can't make the difference between calm and an alarm.
+pub proof fn one_build_cannot_decide(
+  yardstick: Yardstick,
+  voters: [Timing],
+  others: [Timing],
+  stray: Int,
+  latest: Timing,
+  other_latest: Timing,
+) {
+  require others.size == voters.size
+  require every at in 0..voters.size { at == stray or others[at] == voters[at] }
+
+  claim if yardstick.judge(voters, latest).is_calm() {
+    yardstick.judge(others, other_latest) is not :slower
+  }
+}
+
+// Three builds in a row that are slower by over 2% and by over three deviations raise an alarm,
+// whatever came before them. So it doesn't matter how slowly the benchmark got there.
+pub proof fn lasting_slowdown_is_caught(yardstick: Yardstick, voters: [Timing]) {
+  require voters.size >= 3
+  require every at in voters.size - 3..voters.size {
+    100 * voters[at] > 102 * yardstick.reference
+      and 1_000_000 * voters[at] > (1_000_000 + 3 * yardstick.noise) * yardstick.reference
+  }
+
+  claim yardstick.judge(voters, voters[voters.size - 1]) is :slower
+}
