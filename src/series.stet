@@ -1,0 +1,96 @@
+// The history of one benchmark on one machine.
+import ./judge { Finding, Yardstick, reference_builds }
+import ./name { Name }
+import ./noise { Noise }
+import ./run { Run }
+import ./timing { Timing }
+
+// A build keeps its runs apart, so that one that's sent again can be recognized.
+pub data Build { name: Name, first_run: Run, reruns: List<Run> = [] }
+
+pub fn Build.timings(self) -> Run { @first_run + @reruns.flat_map(rerun => rerun) }
+
+pub fn Build.median(self) -> Timing { run.median(@timings()) }
+
+pub type Cause = first | improved
+
+// `builds_seen` is how many builds there were when it was set. Only later ones vote against it.
+pub data Reference { level: Timing, builds_seen: Size, cause: Cause }
+
+pub type Series {
+  pub readonly builds: List<Build> = [],
+  pub readonly references: List<Reference> = [],  // The last one is in force.
+  noise: Noise = 0,
+}
+  claim @references.is_empty() == (@builds.size < reference_builds)
+  claim every reference in @references { reference_builds <= reference.builds_seen <= @builds.size }
+
+pub fn Series.new() -> Series { Series {} }
+
+// Returns none until there are enough builds for a reference.
+pub fn Series.yardstick(self) -> Yardstick? {
+  Yardstick { reference: (try @references.last()).level, noise: @noise }
+}
+
+pub fn Series.finding(self) -> Finding? {
+  yardstick = try @yardstick()
+  yardstick.judge(@voters(), @builds[@builds.size - 1].median())
+}
+
+fn Series.voters(self) -> List<Timing> {
+  require not @references.is_empty()
+
+  medians(@builds[@references[@references.size - 1].builds_seen..])
+}
+
+fn medians(builds: [Build]) -> List<Timing> { builds.map(build => build.median()) }
+
+fn learn_noise(builds: [Build]) -> Noise {
+  noise.learn(builds.last_items(noise.max_builds).map(build => build.timings()))
+}
+
+// Adds a run to the build of this name, which becomes the latest if it's new.
+pub fn Series.record(edit self, build_name: Name, timings: Run) {
+  // Recording never makes the reference slower, and never rewrites an earlier one.
+  claim @references.size >= old @references.size
+  claim every at, reference in old @references { @references[at] == reference }
+  claim if old @references.last() is some(was) {
+    @references.last() is some(now) and now.level <= was.level
+  }
+
+  // A build that's known already gets no second place, and a new one gets just one.
+  claim @builds.size
+    == old @builds.size + if (old @builds).any(build => build.name == build_name) { 0 } else { 1 }
+  claim @builds.any(build => build.name == build_name)
+  claim every at, build in old @builds {
+    @builds[at].name == build.name and (build.name == build_name or @builds[at] == build)
+  }
+
+  if @builds.find_where(build => build.name == build_name) is some(at) {
+    edit build = @builds[at]
+    if timings != build.first_run { _ = build.reruns.push_unique(timings) }
+  } else {
+    @add_build(Build { name: build_name, first_run: timings })
+  }
+
+  @tighten()
+}
+
+fn Series.add_build(edit self, take build: Build) {
+  // This comes first, so that a build has no say in the noise that it's judged by. And it waits for
+  // calm, so that a slowdown that's erratic can't be explained away as noise.
+  if @finding() is some(finding) and finding.is_calm() { @noise = learn_noise(@builds) }
+
+  @builds.push(build)
+  if @builds.size == reference_builds {
+    @noise = learn_noise(@builds)
+    level = run.median(medians(@builds))
+    @references.push(Reference { level, builds_seen: @builds.size, cause: :first })
+  }
+}
+
+fn Series.tighten(edit self) {
+  yardstick = @yardstick() else return
+  level = yardstick.improvement(@voters()) else return
+  @references.push(Reference { level, builds_seen: @builds.size, cause: :improved })
+}

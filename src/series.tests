@@ -1,0 +1,124 @@
+import random
+import ./samples { add_builds, add_run, anchored, exactly, noisy_run }
+
+fn Series.levels(self) -> List<Int> { @references.map(reference => reference.level / 1000) }
+
+test "the first five builds set the reference" {
+  var history = Series.new()
+  add_builds(edit history, [1010, 1, 9000, 1000])
+  expect history.finding() is none
+  add_builds(edit history, [990])
+  expect history.levels() == [1000]
+}
+
+test "a creep of 1% a build is caught, though no build is far from the last" {
+  expect anchored([1010, 1020, 1030, 1040]).finding() == :maybe_slower
+  expect anchored([1010, 1020, 1030, 1040, 1050]).finding() == :slower
+}
+
+test "an alarm stands for as long as the slowdown does" {
+  history = anchored(List.filled(200, 1100))
+  expect history.finding() == :slower and history.levels() == [1000]
+}
+
+test "a confirmed improvement lowers the reference, and losing it is a slowdown" {
+  var history = anchored([800, 800, 800, 800])
+  expect history.levels() == [1000]
+  add_builds(edit history, [800])
+  expect history.levels() == [1000, 800] and history.finding() == :steady
+  add_builds(edit history, [1000, 1000, 1000])
+  expect history.finding() == :slower
+}
+
+test "measuring one build many times confirms nothing" {
+  var history = anchored([])
+  time = each(500, 2000)
+  for extra in 0..20 { history.record("b6", exactly(time + extra)) }
+  expect history.builds.size == 6 and history.levels() == [1000]
+  expect history.finding() == if time == 500 { :maybe_faster } else { :maybe_slower }
+}
+
+test "measuring a disturbed build again clears the doubt" {
+  var history = anchored([1500])
+  history.record("b6", exactly(1000))
+  expect history.finding() == :steady
+}
+
+test "a run that's sent again changes nothing" {
+  var history = anchored([1500])
+  history.record("b6", exactly(1600))
+  before = copy history
+  history.record("b6", exactly(each(1500, 1600)))
+  expect history == before
+}
+
+test "a stray timing in every build changes nothing" (stray: Timing, position: u8) {
+  var history = Series.new()
+  for at in 0..15 {
+    var timings = exactly(1000)
+    timings[(position + at) % 3] = stray
+    add_run(edit history, timings)
+    expect history.finding() is none | some(:steady)
+  }
+
+  expect history.levels() == [1000]
+}
+
+// The tests below try many seeded histories, since the rules can only be right most of the time.
+
+// Returns how many builds it takes to raise an alarm, or none if 100 don't.
+fn first_alarm(next_run: fn(Int) -> Run) -> Int? {
+  var history = Series.new()
+  for number in 1..=100 {
+    add_run(edit history, next_run(number))
+    if history.finding() == :slower { return number }
+  }
+
+  none
+}
+
+fn first_alarms(deviation: F64, time: fn(Int) -> F64) -> List<Int> {
+  var rng = random.new(7), alarms = List<Int>()
+  for _ in 0..100 {
+    if first_alarm(number => noisy_run(edit rng, time(number), deviation)) is some(number) {
+      alarms.push(number)
+    }
+  }
+
+  alarms
+}
+
+test "noise alone seldom raises an alarm in 100 builds" {
+  expect first_alarms(each(0.005, 0.02, 0.1), _ => 1000.0).size <= 3
+}
+
+test "a coarse timer seldom raises an alarm" {
+  var rng = random.new(7), alarms = 0
+  for _ in 0..100 {
+    alarm = first_alarm(_ => List.filled_by(5, _ => if rng.chance(0.4) { 1100 } else { 1000 }))
+    if alarm is not none { alarms += 1 }
+  }
+
+  expect alarms <= 3
+}
+
+test "a step of 10% in 1% of noise is confirmed at its third build" {
+  alarms = first_alarms(0.01, number => if number > 20 { 1100.0 } else { 1000.0 })
+  expect alarms.size == 100 and alarms.count(number => number == 23) >= 95
+}
+
+test "a creep of 1% a build in 2% of noise is caught within 20 builds" {
+  alarms = first_alarms(0.02, number => 1000.0 * F64(1.01).powi(max(number - 20, 0)))
+  expect alarms.count(number => 20 < number <= 40) >= 97
+}
+
+test "a creep of 0.1% a build in 1% of noise is caught within 70 builds" {
+  alarms = first_alarms(0.01, number => 1000.0 * F64(1.001).powi(max(number - 20, 0)))
+  expect alarms.count(number => 20 < number <= 90) >= 97
+}
+
+test "a slowdown that's erratic isn't learned as noise" {
+  var history = anchored([]), rng = random.new(7)
+  for _ in 0..100 { add_builds(edit history, [1100 + rng.below(2000)]) }
+  expect history.finding() == :slower
+}
