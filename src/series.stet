@@ -10,7 +10,11 @@ pub data Build { name: Name, first_run: Run, reruns: List<Run> = [] }
 
 pub fn Build.timings(self) -> Run { @first_run + @reruns.flat_map(rerun => rerun) }
 
-pub fn Build.median(self) -> Timing { run.median(@timings()) }
+pub fn Build.median(self) -> Timing {
+  claim is_backed(self, result)
+
+  run.median(@timings())
+}
 
 pub type Cause = first | improved
 
@@ -33,17 +37,30 @@ pub fn Series.yardstick(self) -> Yardstick? {
 }
 
 pub fn Series.finding(self) -> Finding? {
+  // An alarm takes three builds that each have two timings over 2% slower than the reference.
+  claim if result is some(:slower) {
+    @references.last() is some(reference)
+      and @builds.count(build => has_two_slow(build, reference.level)) >= 3
+  }
+
   yardstick = try @yardstick()
-  yardstick.judge(@voters(), @builds[@builds.size - 1].median())
+  voters = @voters()
+  proof votes_are_backed(@builds, voters, yardstick.reference)
+  yardstick.judge(voters, @builds[@builds.size - 1].median())
 }
 
 fn Series.voters(self) -> List<Timing> {
   require not @references.is_empty()
+  claim are_backed(@builds, result)
 
   medians(@builds[@references[@references.size - 1].builds_seen..])
 }
 
-fn medians(builds: [Build]) -> List<Timing> { builds.map(build => build.median()) }
+fn medians(builds: [Build]) -> List<Timing> {
+  claim are_backed(builds, result)
+
+  builds.map(build => build.median())
+}
 
 fn learn_noise(builds: [Build]) -> Noise {
   noise.learn(builds.last_items(noise.max_builds).map(build => build.timings()))
@@ -56,6 +73,11 @@ pub fn Series.record(edit self, build_name: Name, timings: Run) {
   claim every at, reference in old @references { @references[at] == reference }
   claim if old @references.last() is some(was) {
     @references.last() is some(now) and now.level <= was.level
+  }
+
+  // It only sets a reference that three builds have each reached with two timings.
+  claim every reference in @references[old @references.size..] {
+    @builds.count(build => has_two_as_fast(build, reference.level)) >= 3
   }
 
   // A build that's known already gets no second place, and a new one gets just one.
@@ -84,13 +106,51 @@ fn Series.add_build(edit self, take build: Build) {
   @builds.push(build)
   if @builds.size == reference_builds {
     @noise = learn_noise(@builds)
-    level = run.median(medians(@builds))
+    times = medians(@builds)
+    level = run.median(times)
+    proof votes_are_backed(@builds, times, level)
     @references.push(Reference { level, builds_seen: @builds.size, cause: :first })
   }
 }
 
 fn Series.tighten(edit self) {
   yardstick = @yardstick() else return
-  level = yardstick.improvement(@voters()) else return
+  voters = @voters()
+  level = yardstick.improvement(voters) else return
+  proof votes_are_backed(@builds, voters, level)
   @references.push(Reference { level, builds_seen: @builds.size, cause: :improved })
+}
+
+spec fn has_two_slow(build: Build, reference: Int) -> Bool {
+  all_timings(build).count(time => 100 * time > 102 * reference) >= 2
+}
+
+spec fn has_two_as_fast(build: Build, reference: Int) -> Bool {
+  all_timings(build).count(time => time <= reference) >= 2
+}
+
+spec fn all_timings(build: Build) -> [Timing] {
+  build.first_run + build.reruns.flat_map(rerun => rerun)
+}
+
+// At least two of the build's timings are on each side of this one.
+spec fn is_backed(build: Build, median: Int) -> Bool {
+  has_two_as_fast(build, median) and all_timings(build).count(time => time >= median) >= 2
+}
+
+// Each of the times is backed by its own build, among the last ones.
+spec fn are_backed(builds: [Build], times: [Timing]) -> Bool {
+  times.size <= builds.size
+    and every at in 0..times.size { is_backed(builds[builds.size - times.size + at], times[at]) }
+}
+
+proof fn votes_are_backed(builds: [Build], times: [Timing], level: Int) {
+  require are_backed(builds, times)
+  claim builds.count(build => has_two_slow(build, level))
+    >= times.count(time => 100 * time > 102 * level)
+  claim builds.count(build => has_two_as_fast(build, level)) >= times.count(time => time <= level)
+
+  if times.size > 0 {
+    votes_are_backed(builds[..builds.size - 1], times[..times.size - 1], level)
+  }
 }

@@ -122,3 +122,20 @@ test "a slowdown that's erratic isn't learned as noise" {
   for _ in 0..100 { add_builds(edit history, [1100 + rng.below(2000)]) }
   expect history.finding() == :slower
 }
+
+test "a stray timing can't turn calm into an alarm, even right at the limits" (
+  steps: List<u8>,
+  stray: Timing,
+  position: u8,
+  is_rerun: Bool,
+) {
+  var history = anchored(steps.map(step => 1015 + Int(step % 4) * 4))
+  build: Name = if is_rerun { "b{history.builds.size}" } else { "next" }
+  var timings: Run = [1_000_000, 1_020_000, 1_500_000], disturbed = copy history
+  history.record(build, timings)
+  timings[position % 3] = stray
+  disturbed.record(build, timings)
+  if history.finding() is some(finding) and finding.is_calm() {
+    expect disturbed.finding() != :slower
+  }
+}
