@@ -67,4 +67,4 @@ fn middle(values: [F64]) -> F64 {
 
 pub fn logarithm(time: Timing) -> F64 { F64(time).ln() }
 
-pub fn as_fraction(noise: Noise) -> F64 { F64(noise) / F64(million) }
+pub fn as_fraction(millionths: Int) -> F64 { F64(millionths) / F64(million) }
