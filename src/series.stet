@@ -1,7 +1,9 @@
 // The history of one benchmark on one machine.
+import unicode
 import ./judge { Finding, Yardstick, reference_builds }
 import ./name { Name }
 import ./noise { Noise }
+import ./onset { Shape }
 import ./run { Run }
 import ./timing { Timing }
 
@@ -16,7 +18,16 @@ pub fn Build.median(self) -> Timing {
   run.median(@timings())
 }
 
-pub type Cause = first | improved
+// A confirmed slowdown, and the range of builds that it came from.
+pub data Slowdown { level: Timing, shape: Shape, first_build: Name, last_build: Name }
+
+pub type Reason = Text where not unicode.trim(it).is_empty(), "can't be blank"
+
+pub data Acceptance { reason: Reason, slowdown: Slowdown }
+
+pub type Cause = first | improved | accepted(Acceptance)
+
+pub data NoSlowdown {}
 
 // `builds_seen` is how many builds there were when it was set. Only later ones vote against it.
 pub data Reference { level: Timing, builds_seen: Size, cause: Cause }
@@ -26,6 +37,10 @@ pub type Series {
   pub readonly references: List<Reference> = [],  // The last one is in force.
   noise: Noise = 0,
 }
+  // Wherever the reference got slower, there's an acceptance, and so a reason.
+  claim every at in 1..@references.size {
+    @references[at].level < @references[at - 1].level or @references[at].cause is :accepted(_)
+  }
   claim @references.is_empty() == (@builds.size < reference_builds)
   claim every reference in @references { reference_builds <= reference.builds_seen <= @builds.size }
 
@@ -47,6 +62,26 @@ pub fn Series.finding(self) -> Finding? {
   voters = @voters()
   proof votes_are_backed(@builds, voters, yardstick.reference)
   yardstick.judge(voters, @builds[@builds.size - 1].median())
+}
+
+// Returns none unless there's an alarm.
+pub fn Series.slowdown(self) -> Slowdown? {
+  claim (result is not none) == (@finding() is some(:slower))
+  claim if result is some(slowdown) { slowdown.level > @references[@references.size - 1].level }
+
+  if @finding() is not some(:slower) { return none }
+  yardstick = try @yardstick()
+  level = yardstick.slow_level(@voters())
+
+  // The slowdown may have begun among the builds that the reference was made from.
+  suspects = @builds[@references[@references.size - 1].builds_seen - reference_builds..]
+  found = onset.locate(medians(suspects), yardstick, level)
+  Slowdown {
+    level,
+    shape: found.shape,
+    first_build: suspects[found.first].name,
+    last_build: suspects[found.last].name,
+  }
 }
 
 fn Series.voters(self) -> List<Timing> {
@@ -119,6 +154,24 @@ fn Series.tighten(edit self) {
   level = yardstick.improvement(voters) else return
   proof votes_are_backed(@builds, voters, level)
   @references.push(Reference { level, builds_seen: @builds.size, cause: :improved })
+}
+
+// Makes the present slowdown's level the reference.
+pub fn Series.accept(edit self, reason: Reason) {
+  claim succeeds == ((old self).finding() is some(:slower))
+  claim if fails { self == old self }
+  claim @builds == old @builds
+  claim if succeeds {
+    @references.last() is some(added)
+      and @references == old @references + [added]
+      and added.cause is :accepted(acceptance)
+      and acceptance.reason == reason
+  }
+
+  slowdown = @slowdown() else fail NoSlowdown {}
+  level = slowdown.level
+  cause = Cause.accepted(Acceptance { reason, slowdown })
+  @references.push(Reference { level, builds_seen: @builds.size, cause })
 }
 
 spec fn has_two_slow(build: Build, reference: Int) -> Bool {

@@ -64,6 +64,38 @@ test "a stray timing in every build changes nothing" (stray: Timing, position: u
   expect history.levels() == [1000]
 }
 
+test "a slowdown names its builds" {
+  expect anchored([1000, 1200, 1200, 1200]).slowdown()
+    == Slowdown { level: 1_200_000, shape: :step, first_build: "b7", last_build: "b7" }
+  expect anchored([1010, 1020, 1030, 1040, 1050]).slowdown()
+    == Slowdown { level: 1_040_000, shape: :drift, first_build: "b6", last_build: "b10" }
+}
+
+test "a step among the first five builds is traced back there" {
+  var history = Series.new()
+  add_builds(edit history, [1000, 1000, 1000] + List.filled(5, 1500))
+  expect history.slowdown()?.first_build == "b4"
+}
+
+test "accepting a slowdown ends the alarm, and the next one starts from there" {
+  var history = anchored([1200, 1200, 1200])
+  history.accept("checks bounds")
+  expect history.levels() == [1000, 1200] and history.finding() == :steady
+  add_builds(edit history, [1200, 1300, 1300, 1300])
+  expect history.slowdown()?.first_build == "b10"
+}
+
+test "only a confirmed slowdown can be accepted" {
+  var history = if each(true, false) { anchored([1200, 1200]) } else { Series.new() }
+  expect history.accept("too soon") fails NoSlowdown {}
+}
+
+test "measuring the reference's builds again doesn't raise it" {
+  var history = anchored([])
+  for number in 1..=5 { history.record("b{number}", List.filled(9, 2_000_000)) }
+  expect history.levels() == [1000]
+}
+
 // The tests below try many seeded histories, since the rules can only be right most of the time.
 
 // Returns how many builds it takes to raise an alarm, or none if 100 don't.
