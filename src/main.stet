@@ -3,30 +3,51 @@ import cli
 import io
 import system
 import ./input
-import ./run
-import ./timing
+import ./name { MachineName, Name }
+import ./store
 
-// Prints the median of each benchmark's timings.
-data Options { file: cli.FileOrDash? }
+// Keeps benchmark history for each machine, and catches sudden slowdowns and slow creep.
+data Options {
+  data: cli.File?,  // the history folder (default: .creepwatch)
+  command: Command,
+}
 
-Options is cli.Cli { file as "FILE" }
+type Command =
+  // add a build's timings, from lines like "sort 9ms 8ms 9ms"
+  | record(file: cli.FileOrDash?, Record)
 
-fn print_medians(options: Options) {
-  for benchmark, timings in input.parse(io.reader_or_stdin(options.file?.path()).read_all()) {
-    Console.print("{benchmark} {timing.format(run.median(timings))}")
+data Record {
+  machine: MachineName,  // the machine that ran the benchmarks
+  build: Name,           // the build that was measured, such as a commit
+}
+
+Options is cli.Cli { data as "--data FOLDER", command as "COMMAND" }
+Record is cli.Cli { machine as "-m --machine NAME", build as "-b --build NAME" }
+
+const error_code: u8 = 2
+
+fn record(folder: Path, file: Path?, options: Record) -> u8 {
+  runs = input.parse(io.reader_or_stdin(file).read_all())
+  _ = store.change(folder, options.machine, (edit machine) => machine.record(options.build, runs))
+  0
+}
+
+fn run(options: Options) -> u8 {
+  folder: Path = options.data?.path() else ".creepwatch"
+  match options.command {
+    :record(file, details) => record(folder, file?.path(), details)
   }
 }
 
 fn main() -> u8 {
   options = cli.read<Options>("creepwatch") catch e { return cli.report(e) }
-  print_medians(options) catch e {
+  run(options) catch e {
     message = match e {
       input.Problem(problem) => problem.message()
+      store.Problem(problem) => problem.message()
       io.Error(error) => "{error}"
     }
 
-    return io.report(2, "creepwatch: {system.unquoted_line(message)}")
+    io.report(error_code, "creepwatch: {system.unquoted_line(message)}")
   }
-
-  0
 }

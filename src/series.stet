@@ -1,4 +1,5 @@
 // The history of one benchmark on one machine.
+import json { Json }
 import unicode
 import ./judge { Finding, Yardstick, reference_builds }
 import ./name { Name }
@@ -43,6 +44,8 @@ pub type Series {
   }
   claim @references.is_empty() == (@builds.size < reference_builds)
   claim every reference in @references { reference_builds <= reference.builds_seen <= @builds.size }
+
+pub Series is Json
 
 pub fn Series.new() -> Series { Series {} }
 

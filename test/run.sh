@@ -19,8 +19,8 @@ expect_text() {
 }
 
 echo 'sort 9ms 10ms 80ms' > in
-expect_exit 0 "$PROGRAM" in
-expect_text out 'sort 10.00ms'
+expect_exit 0 "$PROGRAM" record in -m ci -b b1
+expect_text .creepwatch/ci.json '"b1"'
 
-expect_exit 2 "$PROGRAM" missing
+expect_exit 2 "$PROGRAM" record missing -m ci -b b2
 expect_text err 'no such file or folder'
