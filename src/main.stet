@@ -4,6 +4,7 @@ import io
 import system
 import ./input
 import ./name { MachineName, Name }
+import ./report
 import ./store
 
 // Keeps benchmark history for each machine, and catches sudden slowdowns and slow creep.
@@ -28,8 +29,10 @@ const error_code: u8 = 2
 
 fn record(folder: Path, file: Path?, options: Record) -> u8 {
   runs = input.parse(io.reader_or_stdin(file).read_all())
-  _ = store.change(folder, options.machine, (edit machine) => machine.record(options.build, runs))
-  0
+  saved = store.change(folder, options.machine, (edit found) => found.record(options.build, runs))
+  standings = report.standings(saved, benchmark => runs.has(benchmark))
+  io.write_stdout(standings.text)
+  standings.outcome.exit_code
 }
 
 fn run(options: Options) -> u8 {

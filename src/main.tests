@@ -26,6 +26,86 @@ fn refusal(message: Str) -> CommandResult {
 
 fn saved(machine: Str = "ci") -> Text? { read_file(".creepwatch/{machine}.json") }
 
+const anchor = [100, 100, 100, 100, 100]
+
+fn expect_ending(result: CommandResult, exit_code: Int, last_line: Str) {
+  expect (result.exit_code, result.stderr) == (exit_code, "")
+  expect result.stdout.lines().last() == last_line
+}
+
+test "a benchmark is learned, and then judged" with scenarios {
+  with_tool(() => {
+    expect_ending(
+      record_builds(1, [100, 100, 100, 100]),
+      0,
+      "sort       b4     100.0ms          -       -      -  learning (4 of 5)",
+    )
+    expect_ending(
+      record_builds(5, [100, 101]),
+      0,
+      "sort       b6     101.0ms    100.0ms   +1.0%   0.0%  steady",
+    )
+  })
+}
+
+test "a creep raises an alarm that names its builds" with scenarios {
+  with_tool(() => {
+    stdout = """
+      machine ci
+      benchmark  build   median  reference  change  noise  verdict
+      sort       b10    105.0ms    100.0ms   +5.0%   0.0%  SLOWER
+
+      sort: 100.0ms -> 104.0ms (+4.0%), a drift over builds b6 to b10. Fix it, or accept it.
+
+      """
+    expect record_builds(1, anchor + [101, 102, 103, 104, 105])
+      == CommandResult { exit_code: 1, stdout }
+  })
+}
+
+test "a step is doubted, confirmed and fixed" with scenarios {
+  with_tool(() => {
+    doubt = "sort: may be slower."
+    expect_ending(
+      record_builds(1, anchor + [120]),
+      3,
+      "{doubt} Measure b6 again, or the next build.",
+    )
+    expect_ending(record_builds(6, [121]), 3, "{doubt} Measure the next build.")
+    expect_ending(
+      record_builds(7, [120, 120]),
+      1,
+      "sort: 100.0ms -> 120.0ms (+20.0%), a step at build b6. Fix it, or accept it.",
+    )
+    expect_ending(
+      record_builds(9, [100]),
+      3,
+      "sort: was slower, and may be fixed. Measure the next build.",
+    )
+    expect record_builds(10, [100, 100]).exit_code == 0
+  })
+}
+
+test "an improvement is announced once" with scenarios {
+  with_tool(() => {
+    expect record_builds(1, anchor + [80, 80, 80, 80]).stdout.ends_with("faster?\n")
+    expect_ending(
+      record_builds(10, [80]),
+      0,
+      "sort: 100.0ms -> 80.00ms (-20.0%), confirmed by builds b6 to b10. The reference is lowered.",
+    )
+    expect record_builds(11, [80]).stdout.ends_with("steady\n")
+  })
+}
+
+test "record reports just the benchmarks that it was given" with scenarios {
+  with_tool(() => {
+    _ = record_builds(1, anchor + [120, 120, 120])
+    result = run_command("record -m ci -b b9", input: "scan 1s 1s 1s")
+    expect result.exit_code == 0 and not result.stdout.contains("sort")
+  })
+}
+
 test "a record that's sent again changes nothing" with scenarios {
   with_tool(() => {
     first = run_command("record timings -m ci -b b1")

@@ -1,0 +1,125 @@
+// Says where benchmarks stand, in words and as an exit code.
+import unicode
+import ./judge { Finding, reference_builds }
+import ./machine { Machine }
+import ./name { Name }
+import ./noise
+import ./series { Series, Slowdown }
+import ./timing { Timing }
+
+// These are in order, so that the worst of several is the last.
+pub table Outcome | exit_code: u8 {
+  fine            | 0
+  measure_again   | 3
+  alarm           | 1
+}
+
+pub fn Outcome.worse(self, other: Outcome) -> Outcome {
+  if Int(other) > Int(self) { other } else { self }
+}
+
+table outcome_of(finding: Finding?) -> Outcome {
+  some(:slower)                             => :alarm
+  some(:maybe_slower) or some(:maybe_fixed) => :measure_again
+  some(:steady) or some(:maybe_faster)      => :fine
+  none                                      => :fine
+}
+
+table label(finding: Finding) -> Str {
+  :steady       => "steady"
+  :maybe_faster => "faster?"
+  :maybe_slower => "unsure"
+  :maybe_fixed  => "unsure"
+  :slower       => "SLOWER"
+}
+
+pub data Report { text: Text, outcome: Outcome }
+
+// A table of the chosen benchmarks, and then a line for each one that needs attention.
+pub fn standings(machine: Machine, is_chosen: fn(Name) -> Bool) -> Report {
+  var rows: List<List<Text>> = [
+    ["benchmark", "build", "median", "reference", "change", "noise", "verdict"],
+  ]
+  var remarks = "", outcome = Outcome.fine
+  for benchmark, history in machine.benchmarks {
+    if not is_chosen(benchmark) { continue }
+    rows.push(row(benchmark, history))
+    if remark(history) is some(text) { remarks.add("{benchmark}: {text}\n") }
+    outcome = outcome.worse(outcome_of(history.finding()))
+  }
+
+  table_text = unicode.format_table(rows, [:left, :left, :right, :right, :right, :right])
+  gap = if remarks.is_empty() { "" } else { "\n" }
+  Report { text: "machine {machine.name}\n{table_text}{gap}{remarks}", outcome }
+}
+
+fn row(benchmark: Name, history: Series) -> List<Text> {
+  latest = history.builds.last() else return [benchmark]
+  median = latest.median()
+  start: List<Text> = [benchmark, latest.name, timing.format(median)]
+  (some(yardstick), some(finding)) = (history.yardstick(), history.finding())
+    else return start + ["-", "-", "-", "learning ({history.builds.size} of {reference_builds})"]
+
+  start + [
+    timing.format(yardstick.reference),
+    change(yardstick.reference, median),
+    "{(100.0 * noise.as_fraction(yardstick.noise)).to_fixed(1)}%",
+    label(finding),
+  ]
+}
+
+fn remark(history: Series) -> Text? {
+  reference = (try history.yardstick()).reference
+  if history.slowdown() is some(slowdown) {
+    return "{shift(reference, slowdown.level)}, {origin(slowdown)}. Fix it, or accept it."
+  }
+
+  // Only other builds can confirm a change, so one more run of this one is enough.
+  latest = try history.builds.last()
+  request = if latest.reruns.is_empty() {
+    "Measure {latest.name} again, or the next build."
+  } else {
+    "Measure the next build."
+  }
+
+  match try history.finding() {
+    :maybe_slower => "may be slower. {request}"
+    :maybe_fixed => "was slower, and may be fixed. Measure the next build."
+    :maybe_faster | :steady | :slower => improvement(history)
+  }
+}
+
+// Describes the improvement that the latest build has confirmed, if there is one.
+fn improvement(history: Series) -> Text? {
+  [was, now] = history.references.last_items(2) else return none
+  if now.cause is not :improved or now.builds_seen < history.builds.size { return none }
+  builds = history.builds.last_items(reference_builds)
+  span = range(builds[0].name, builds[builds.size - 1].name)
+  "{shift(was.level, now.level)}, confirmed by {span}. The reference is lowered."
+}
+
+fn shift(from: Timing, to: Timing) -> Text {
+  "{timing.format(from)} -> {timing.format(to)} ({change(from, to)})"
+}
+
+fn origin(slowdown: Slowdown) -> Text {
+  span = range(slowdown.first_build, slowdown.last_build)
+  match slowdown.shape {
+    :step => "a step at {span}"
+    :drift => "a drift over {span}"
+  }
+}
+
+fn range(first: Name, last: Name) -> Text {
+  if first == last { "build {first}" } else { "builds {first} to {last}" }
+}
+
+fn change(from: Timing, to: Timing) -> Text {
+  percent = (100.0 * F64((to - from).abs()) / F64(from)).to_fixed(1)
+  sign = if percent == "0.0" { "" } else if to > from { "+" } else { "-" }
+  "{sign}{percent}%"
+}
+
+expect change(1000, 1055) == "+5.5%"
+expect change(1000, 500) == "-50.0%"
+expect change(100_000, 99_999) == "0.0%"
