@@ -8,6 +8,8 @@ pub type Machine { pub readonly name: MachineName, pub readonly benchmarks: Map<
 
 pub Machine is Json { is_saved = true }
 
+pub data UnknownBenchmark { name: Name }
+
 pub fn Machine.new(machine_name: MachineName) -> Machine {
   Machine { name: machine_name, benchmarks: Map() }
 }

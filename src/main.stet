@@ -3,6 +3,7 @@ import cli
 import io
 import system
 import ./input
+import ./machine { UnknownBenchmark }
 import ./name { MachineName, Name }
 import ./report
 import ./store
@@ -14,16 +15,23 @@ data Options {
 }
 
 type Command =
-  // add a build's timings, from lines like "sort 9ms 8ms 9ms"
+  // add a build's timings, from lines such as "sort 9.1ms 8.9ms 9ms", and judge them
   | record(file: cli.FileOrDash?, Record)
+  // judge what has been recorded, for these benchmarks or all
+  | check(benchmarks: List<Name>, Check)
 
 data Record {
   machine: MachineName,  // the machine that ran the benchmarks
   build: Name,           // the build that was measured, such as a commit
 }
 
+data Check {
+  machine: MachineName?,  // just this machine (default: each in turn)
+}
+
 Options is cli.Cli { data as "--data FOLDER", command as "COMMAND" }
 Record is cli.Cli { machine as "-m --machine NAME", build as "-b --build NAME" }
+Check is cli.Cli { machine as "-m --machine NAME" }
 
 const error_code: u8 = 2
 
@@ -35,10 +43,29 @@ fn record(folder: Path, file: Path?, options: Record) -> u8 {
   standings.outcome.exit_code
 }
 
+fn check(folder: Path, benchmarks: [Name], options: Check) -> u8 {
+  machine_names = if options.machine is some(one) { [one] } else { store.machine_names(folder) }
+  var sections = List<Text>(), outcome = report.Outcome.fine, unknown = copy benchmarks
+  for machine_name in machine_names {
+    saved = store.load(folder, machine_name)
+    unknown.retain(benchmark => not saved.benchmarks.has(benchmark))
+    standings = report.standings(saved, each => benchmarks.is_empty() or benchmarks.has(each))
+    sections.push(standings.text)
+    outcome = outcome.worse(standings.outcome)
+  }
+
+  // A misspelled name mustn't pass for a healthy benchmark.
+  if unknown.first() is some(benchmark) { fail UnknownBenchmark { name: benchmark } }
+
+  io.write_stdout(sections.join("\n"))
+  outcome.exit_code
+}
+
 fn run(options: Options) -> u8 {
   folder: Path = options.data?.path() else ".creepwatch"
   match options.command {
     :record(file, details) => record(folder, file?.path(), details)
+    :check(benchmarks, details) => check(folder, benchmarks, details)
   }
 }
 
@@ -48,6 +75,7 @@ fn main() -> u8 {
     message = match e {
       input.Problem(problem) => problem.message()
       store.Problem(problem) => problem.message()
+      UnknownBenchmark(unknown) => "nothing has been recorded for the benchmark {unknown.name}"
       io.Error(error) => "{error}"
     }
 

@@ -106,6 +106,46 @@ test "record reports just the benchmarks that it was given" with scenarios {
   })
 }
 
+test "check judges each machine by its own history, and exits with the worst" with scenarios {
+  with_tool(() => {
+    slow = record_builds(1, anchor + [120, 120, 120], machine: "a")
+    unsure = record_builds(1, anchor + [120], machine: "b")
+    fine = record_builds(1, [120, 120, 120, 120, 120, 120], machine: "c")
+    expect (slow.exit_code, unsure.exit_code, fine.exit_code) == (1, 3, 0)
+    expect run_command("check -m b") == unsure
+    expect run_command("check sort -m c") == fine
+    expect run_command("check")
+      == CommandResult { exit_code: 1, stdout: "{slow.stdout}\n{unsure.stdout}\n{fine.stdout}" }
+  })
+}
+
+test "check can be limited to some benchmarks" with scenarios {
+  with_tool(() => {
+    _ = record_builds(1, anchor + [120, 120, 120])
+    scan = run_command("record -m ci -b b9", input: "scan 1s 1s 1s")
+    expect run_command("check scan") == scan
+    expect run_command("check").exit_code == 1
+  })
+}
+
+test "check doesn't pass what was never recorded" with scenarios {
+  with_tool(() => {
+    expect run_command("check") == refusal("nothing has been recorded in this history folder")
+    _ = record_builds(1, [100])
+    expect run_command("check -m cj") == refusal("nothing has been recorded for the machine cj")
+    expect run_command("check sort srot")
+      == refusal("nothing has been recorded for the benchmark srot")
+  })
+}
+
+test "--data chooses the history folder" with scenarios {
+  with_tool(() => {
+    recorded = run_command("--data bench/history record timings -m ci -b b1")
+    expect run_command("check --data bench/history") == recorded
+    expect recorded.exit_code == 0 and saved() is none
+  })
+}
+
 test "a record that's sent again changes nothing" with scenarios {
   with_tool(() => {
     first = run_command("record timings -m ci -b b1")
@@ -153,6 +193,7 @@ table Concurrent | arguments: Str {
   next_build     | "record timings -m ci -b b9"
   other_build    | "record timings -m ci -b b10"
   other_machine  | "record timings -m laptop -b b9"
+  check          | "check"
 }
 
 test "two commands at once act as if one ran after the other" with scenarios {

@@ -4,13 +4,35 @@ import json
 import ./machine { Machine }
 import ./name { MachineName }
 
-pub type Problem = damaged(MachineName, why: Text) | misplaced(MachineName, owner: MachineName)
+pub type Problem =
+  | empty
+  | missing(MachineName)
+  | damaged(MachineName, why: Text)
+  | misplaced(MachineName, owner: MachineName)
 
 pub fn Problem.message(self) -> Text {
   match self {
+    :empty => "nothing has been recorded in this history folder"
+    :missing(name) => "nothing has been recorded for the machine {name}"
     :damaged(name, why) => "{name}.json can't be read: {why}"
     :misplaced(name, owner) => "{name}.json has the history of another machine, {owner}"
   }
+}
+
+// Returns the machines that have a history, and fails if none has.
+pub fn machine_names(folder: Path) -> List<MachineName> {
+  files = io.list_names(folder) catch io.Error { reason: :missing, .. } { fail Problem.empty }
+  names = files.filter_map(file => MachineName.of(try file.strip_suffix(".json")))
+  if names.is_empty() { fail Problem.empty }
+  names
+}
+
+pub fn load(folder: Path, machine_name: MachineName) -> Machine {
+  saved = io.read(file_of(folder, machine_name)) catch io.Error { reason: :missing, .. } {
+    fail Problem.missing(machine_name)
+  }
+
+  decode(machine_name, saved)
 }
 
 // Applies a change, all or nothing, while other runs wait. Returns what was saved.
@@ -21,7 +43,7 @@ pub fn change<E>(
 ) -> Machine {
   var changed = Machine.new(machine_name)
   io.make_folders(folder)
-  io.update("{folder}/{machine_name}.json", contents => {
+  io.update(file_of(folder, machine_name), contents => {
     changed = if contents is some(saved) {
       decode(machine_name, saved)
     } else {
@@ -34,6 +56,8 @@ pub fn change<E>(
 
   changed
 }
+
+fn file_of(folder: Path, machine_name: MachineName) -> Path { "{folder}/{machine_name}.json" }
 
 // The name is checked, since a file may have been copied, or the disk may ignore case.
 fn decode(machine_name: MachineName, saved: [u8]) -> Machine {
