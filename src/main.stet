@@ -3,9 +3,10 @@ import cli
 import io
 import system
 import ./input
-import ./machine { UnknownBenchmark }
+import ./machine
 import ./name { MachineName, Name }
 import ./report
+import ./series { Reason }
 import ./store
 
 // Keeps benchmark history for each machine, and catches sudden slowdowns and slow creep.
@@ -19,6 +20,10 @@ type Command =
   | record(file: cli.FileOrDash?, Record)
   // judge what has been recorded, for these benchmarks or all
   | check(benchmarks: List<Name>, Check)
+  // make confirmed slowdowns the new references
+  | accept(benchmarks: SomeNames, Accept)
+
+type SomeNames = List<Name> where it.size > 0
 
 data Record {
   machine: MachineName,  // the machine that ran the benchmarks
@@ -29,9 +34,15 @@ data Check {
   machine: MachineName?,  // just this machine (default: each in turn)
 }
 
+data Accept {
+  machine: MachineName,  // the machine that got slower
+  reason: Reason,        // why the slowdown is acceptable
+}
+
 Options is cli.Cli { data as "--data FOLDER", command as "COMMAND" }
 Record is cli.Cli { machine as "-m --machine NAME", build as "-b --build NAME" }
 Check is cli.Cli { machine as "-m --machine NAME" }
+Accept is cli.Cli { machine as "-m --machine NAME", reason as "-r --reason TEXT" }
 
 const error_code: u8 = 2
 
@@ -55,17 +66,36 @@ fn check(folder: Path, benchmarks: [Name], options: Check) -> u8 {
   }
 
   // A misspelled name mustn't pass for a healthy benchmark.
-  if unknown.first() is some(benchmark) { fail UnknownBenchmark { name: benchmark } }
+  if unknown.first() is some(benchmark) { fail machine.Problem.unknown(benchmark) }
 
   io.write_stdout(sections.join("\n"))
   outcome.exit_code
 }
 
+fn accept(folder: Path, benchmarks: Set<Name>, options: Accept) -> u8 {
+  _ = store.load(folder, options.machine)  // A change would start a history for an unknown machine.
+  saved = store.change(folder, options.machine, (edit found) => {
+    for benchmark in benchmarks { found.accept(benchmark, options.reason) }
+  })
+
+  for benchmark, history in saved.benchmarks {
+    if not benchmarks.has(benchmark) { continue }
+    change = report.reference_change(history, history.references.size - 1)
+    io.write_stdout("{benchmark}: {change}\n")
+  }
+
+  0
+}
+
 fn run(options: Options) -> u8 {
+  // No other command accepts a slowdown.
+  claim if options.command is not :accept(_, _) { series.Series.accept never called }
+
   folder: Path = options.data?.path() else ".creepwatch"
   match options.command {
     :record(file, details) => record(folder, file?.path(), details)
     :check(benchmarks, details) => check(folder, benchmarks, details)
+    :accept(benchmarks, details) => accept(folder, Set.of(benchmarks), details)
   }
 }
 
@@ -75,7 +105,7 @@ fn main() -> u8 {
     message = match e {
       input.Problem(problem) => problem.message()
       store.Problem(problem) => problem.message()
-      UnknownBenchmark(unknown) => "nothing has been recorded for the benchmark {unknown.name}"
+      machine.Problem(problem) => problem.message()
       io.Error(error) => "{error}"
     }
 

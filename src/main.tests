@@ -92,7 +92,7 @@ test "an improvement is announced once" with scenarios {
     expect_ending(
       record_builds(10, [80]),
       0,
-      "sort: 100.0ms -> 80.00ms (-20.0%), confirmed by builds b6 to b10. The reference is lowered.",
+      "sort: reference lowered, 100.0ms -> 80.00ms (-20.0%), confirmed by builds b6 to b10",
     )
     expect record_builds(11, [80]).stdout.ends_with("steady\n")
   })
@@ -146,6 +146,47 @@ test "--data chooses the history folder" with scenarios {
   })
 }
 
+test "accepting a slowdown raises one machine's reference" with scenarios {
+  with_tool(() => {
+    for machine in ["ci", "laptop"] { _ = record_builds(1, anchor + [120, 120, 120], machine) }
+    expect_ending(
+      run_command("accept sort sort -m ci -r 'now\nstable'"),
+      0,
+      "sort: reference raised, 100.0ms -> 120.0ms (+20.0%), for a step at build b6: now stable",
+    )
+    expect run_command("check -m ci").exit_code == 0
+    expect run_command("check -m laptop").exit_code == 1
+  })
+}
+
+test "an acceptance needs a reason, and a slowdown in every benchmark named" with scenarios {
+  with_tool(() => {
+    _ = record_builds(1, anchor + [120, 120, 120])
+    _ = run_command("record -m ci -b b8", input: "scan 1s 1s 1s")
+    before = saved()
+    for arguments in ["sort", "sort -r ''", "sort -r ' \u{a0}'", "-r why"] {
+      expect run_command("accept -m ci {arguments}").exit_code == 2
+    }
+
+    expect run_command("accept sort scan -m ci -r why")
+      == refusal("scan has no confirmed slowdown to accept")
+    expect run_command("accept sort srot -m ci -r why")
+      == refusal("nothing has been recorded for the benchmark srot")
+    expect run_command("accept sort -m cj -r why")
+      == refusal("nothing has been recorded for the machine cj")
+    expect saved() == before
+  })
+}
+
+test "a history whose reference got slower without a reason is refused" with scenarios {
+  with_tool(() => {
+    _ = record_builds(1, anchor + [80, 80, 80, 80, 80])
+    text = saved() else panic("it was saved")
+    write_file(".creepwatch/ci.json", text.replace(`"level":80`, `"level":180`))
+    expect run_command("check").stderr.contains("ci.json can't be read")
+  })
+}
+
 test "a record that's sent again changes nothing" with scenarios {
   with_tool(() => {
     first = run_command("record timings -m ci -b b1")
@@ -194,15 +235,26 @@ table Concurrent | arguments: Str {
   other_build    | "record timings -m ci -b b10"
   other_machine  | "record timings -m laptop -b b9"
   check          | "check"
+  accept         | "accept sort -m ci -r why"
 }
 
 test "two commands at once act as if one ran after the other" with scenarios {
-  with_tool(() => check_concurrent(each(Concurrent.all).arguments, each(Concurrent.all).arguments))
+  with_tool(() => {
+    _ = record_builds(1, anchor + [120, 120, 120])
+    check_concurrent(each(Concurrent.all).arguments, each(Concurrent.all).arguments)
+  })
 }
 
 test "whatever fails, a record is saved whole or not at all" with scenarios {
   with_tool(() => {
     _ = record_builds(1, [10, 10, 10, 10])
     check_all_or_nothing("record timings -m ci -b b5")
+  })
+}
+
+test "whatever fails, an acceptance is saved whole or not at all" with scenarios {
+  with_tool(() => {
+    _ = record_builds(1, anchor + [120, 120, 120])
+    check_all_or_nothing("accept sort -m ci -r why")
   })
 }

@@ -1,4 +1,5 @@
 // Says where benchmarks stand, in words and as an exit code.
+import printf
 import unicode
 import ./judge { Finding, reference_builds }
 import ./machine { Machine }
@@ -91,11 +92,25 @@ fn remark(history: Series) -> Text? {
 
 // Describes the improvement that the latest build has confirmed, if there is one.
 fn improvement(history: Series) -> Text? {
-  [was, now] = history.references.last_items(2) else return none
+  now = try history.references.last()
   if now.cause is not :improved or now.builds_seen < history.builds.size { return none }
-  builds = history.builds.last_items(reference_builds)
-  span = range(builds[0].name, builds[builds.size - 1].name)
-  "{shift(was.level, now.level)}, confirmed by {span}. The reference is lowered."
+  reference_change(history, history.references.size - 1)
+}
+
+// Says how the reference at this position came about.
+pub fn reference_change(history: Series, at: Size) -> Text {
+  now = history.references[at]
+  was = history.references[max(at - 1, 0)]
+  basis = history.builds[..now.builds_seen].last_items(reference_builds)
+  span = range(basis[0].name, basis[basis.size - 1].name)
+  match now.cause {
+    :first => "reference set to {timing.format(now.level)} by {span}"
+    :improved => "reference lowered, {shift(was.level, now.level)}, confirmed by {span}"
+    :accepted(acceptance) => {
+      reason = printf.replace_control_chars(acceptance.reason.words().list().join(" "))
+      "reference raised, {shift(was.level, now.level)}, for {origin(acceptance.slowdown)}: {reason}"
+    }
+  }
 }
 
 fn shift(from: Timing, to: Timing) -> Text {
