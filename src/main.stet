@@ -22,6 +22,8 @@ type Command =
   | check(benchmarks: List<Name>, Check)
   // make confirmed slowdowns the new references
   | accept(benchmarks: SomeNames, Accept)
+  // list a benchmark's builds, and each change of its reference
+  | history(benchmark: Name, History)
 
 type SomeNames = List<Name> where it.size > 0
 
@@ -39,10 +41,15 @@ data Accept {
   reason: Reason,        // why the slowdown is acceptable
 }
 
+data History {
+  machine: MachineName,  // the machine that ran the benchmark
+}
+
 Options is cli.Cli { data as "--data FOLDER", command as "COMMAND" }
 Record is cli.Cli { machine as "-m --machine NAME", build as "-b --build NAME" }
 Check is cli.Cli { machine as "-m --machine NAME" }
 Accept is cli.Cli { machine as "-m --machine NAME", reason as "-r --reason TEXT" }
+History is cli.Cli { machine as "-m --machine NAME" }
 
 const error_code: u8 = 2
 
@@ -87,6 +94,13 @@ fn accept(folder: Path, benchmarks: Set<Name>, options: Accept) -> u8 {
   0
 }
 
+fn show_history(folder: Path, benchmark: Name, options: History) -> u8 {
+  saved = store.load(folder, options.machine)
+  history = saved.benchmarks.get(benchmark) else fail machine.Problem.unknown(benchmark)
+  io.write_stdout(report.timeline(history))
+  0
+}
+
 fn run(options: Options) -> u8 {
   // No other command accepts a slowdown.
   claim if options.command is not :accept(_, _) { series.Series.accept never called }
@@ -96,6 +110,7 @@ fn run(options: Options) -> u8 {
     :record(file, details) => record(folder, file?.path(), details)
     :check(benchmarks, details) => check(folder, benchmarks, details)
     :accept(benchmarks, details) => accept(folder, Set.of(benchmarks), details)
+    :history(benchmark, details) => show_history(folder, benchmark, details)
   }
 }
 

@@ -97,6 +97,29 @@ fn improvement(history: Series) -> Text? {
   reference_change(history, history.references.size - 1)
 }
 
+// A table of every build against the reference that it met, and then each change of reference.
+pub fn timeline(history: Series) -> Text {
+  var rows: List<List<Text>> = [["build", "timings", "median", "reference", "change"]]
+  for at, build in history.builds {
+    median = build.median()
+    var cells: List<Text> = [build.name, "{build.timings().size}", timing.format(median)]
+    if history.references.last_where(each => each.builds_seen <= at) is some(reference) {
+      cells += [timing.format(reference.level), change(reference.level, median)]
+    }
+
+    rows.push(cells)
+  }
+
+  var text = unicode.format_table(rows, [:left, :right, :right, :right, :right])
+  if not history.references.is_empty() { text.add("\n") }
+  for at, reference in history.references {
+    latest = history.builds[reference.builds_seen - 1]
+    text.add("after {latest.name}: {reference_change(history, at)}\n")
+  }
+
+  text
+}
+
 // Says how the reference at this position came about.
 pub fn reference_change(history: Series, at: Size) -> Text {
   now = history.references[at]
