@@ -18,9 +18,31 @@ expect_text() {
   grep -qF -- "$2" "$1" || { echo "expected '$2' in $1, but got: $(cat "$1")"; exit 1; }
 }
 
-echo 'sort 9ms 10ms 80ms' > in
-expect_exit 0 "$PROGRAM" record in -m ci -b b1
-expect_text .creepwatch/ci.json '"b1"'
+# Records one build, from standard input, and checks the exit code.
+record() {
+  echo "sort $3ms $3ms 900ms" > in
+  expect_exit "$1" "$PROGRAM" record -m ci -b "$2" < in
+}
 
-expect_exit 2 "$PROGRAM" record missing -m ci -b b2
+for build in 1 2 3 4 5; do record 0 "b$build" 101.3; done
+record 3 b6 120.1
+record 3 b7 120.2
+record 1 b8 120.3
+expect_text out 'a step at build b6'
+
+expect_exit 0 "$PROGRAM" accept sort -m ci -r 'now stable'
+expect_exit 0 "$PROGRAM" check
+expect_exit 0 "$PROGRAM" history sort -m ci
+expect_text out 'now stable'
+
+expect_exit 2 "$PROGRAM" record missing -m ci -b b9
 expect_text err 'no such file or folder'
+
+# Twenty processes record ten builds at once. Each build is kept, and only once.
+for build in 0 1 2 3 4 5 6 7 8 9; do
+  "$PROGRAM" record in -m busy -b "b$build" > /dev/null &
+  "$PROGRAM" record in -m busy -b "b$build" > /dev/null &
+done
+wait
+expect_exit 0 "$PROGRAM" history sort -m busy
+[ "$(grep -c '^b[0-9]  *3 ' out)" = 10 ]

@@ -1,0 +1,41 @@
+#!/bin/sh
+# Runs each command of the built program, $PROGRAM, on a long history and on a large input.
+set -eu
+
+# 200 benchmarks with 2,000 builds of five timings, which all crept by 0.01% a build. Recording that
+# a build at a time would take minutes, so this writes the saved form.
+mkdir .creepwatch
+awk 'BEGIN {
+  printf "{\"name\":\"ci\",\"benchmarks\":{"
+  for (benchmark = 1; benchmark <= 200; benchmark++) {
+    printf "%s\"n%d\":{\"builds\":[", (benchmark > 1 ? "," : ""), benchmark
+    for (build = 1; build <= 2000; build++) {
+      time = 1000000 + 100 * build
+      printf "%s{\"name\":\"b%d\",\"first_run\":[%d,%d,%d,%d,%d]}", (build > 1 ? "," : ""), build,
+        time + 2, time - 1, time, time + 1, time - 2
+    }
+    printf "],\"references\":[{\"level\":1000300,\"builds_seen\":5,\"cause\":\"first\"}]}"
+  }
+  print "}}"
+}' > .creepwatch/ci.json
+
+awk 'BEGIN { for (benchmark = 1; benchmark <= 200; benchmark++) print "n" benchmark, "1.2us 1.2us 1.2us" }' > in
+code=0
+"$PROGRAM" record in -m ci -b b2001 > out || code=$?
+[ "$code" = 1 ]
+[ "$(grep -c 'a drift over builds b24 to b2001' out)" = 200 ]
+
+"$PROGRAM" accept $(cut -d ' ' -f 1 in) -m ci -r 'years of features' > out
+"$PROGRAM" check > out
+[ "$(grep -c steady out)" = 200 ]
+"$PROGRAM" history n200 -m ci > out
+[ "$(grep -c '^b[0-9]' out)" = 2001 ]
+
+# 50,000 benchmarks, and one with 500,000 timings.
+awk 'BEGIN {
+  for (benchmark = 1; benchmark <= 50000; benchmark++) print "n" benchmark, "1ms 2ms 3ms"
+  for (count = 1; count <= 500000; count++) print "long", count "ns"
+}' > in
+"$PROGRAM" record in -m wide -b b1 > out
+[ "$(grep -c learning out)" = 50001 ]
+grep -q '^long  *b1  *250.0us' out
