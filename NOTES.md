@@ -23,3 +23,24 @@ change.
 5. Timings from one machine never affect the results of another.
 6. A lasting slowdown is reported, however slowly it crept in, with the builds involved.
 7. A command that fails or is killed never loses or half-writes my history.
+
+## Other rules that a user would notice
+- Lines with the same benchmark name add up to one run. Blank lines and those that begin with `#`
+  are skipped.
+- A timing needs a unit, is kept to the picosecond, and is from 0.001ns to about 106 days. Input
+  with any mistake is refused whole, including a timing of zero.
+- A run with exactly the same timings as an earlier one of that build is ignored, so a retry is safe.
+- The median of an even number of timings is the faster of the middle two.
+- Benchmark and build names are single printable words. A machine's name is ASCII letters, digits,
+  `.`, `_` and `-`, and doesn't begin with `.`.
+- Only builds after a reference was set can confirm a change from it. Measuring the builds that it
+  was made from again doesn't move it.
+- The noise is relearned when a new build arrives, from the builds before it, and only while there's
+  no sign of a slowdown. It's widened while there are few builds, and for a coarse timer.
+- A slowdown's level, which `accept` makes the reference, is the median of the slow builds among the
+  last five. So it can lag a drift, and a drift that goes on raises a new alarm.
+- `accept` with several benchmarks accepts all of them or none.
+- `record` reports only the benchmarks in its input, each as of its latest build. `check` also
+  reports those that are no longer measured, so name the ones that you want.
+- `check` fails with 2 for a folder, machine or benchmark that has no history. Otherwise its exit
+  code is the worst verdict's, where an alarm is worse than a doubt.
