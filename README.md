@@ -56,7 +56,7 @@ The history is in .creepwatch/MACHINE.json, or in the folder that `--data` names
 
 ## What's proved
 - Recording never makes a reference slower. Every rise of a reference has an acceptance with its
-  reason, and no command but `accept` makes one.
+  reason, and no command but `accept` calls the code that accepts.
 - An alarm takes three builds that each have two timings over 2% slower than the reference.
 - For a given reference and noise, no one build's median can make the difference between a calm
   verdict (steady or faster?) and an alarm. That a stray timing can't do so by way of the noise is
