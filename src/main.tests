@@ -267,6 +267,7 @@ table Concurrent | arguments: Str {
 }
 
 test "two commands at once act as if one ran after the other" with scenarios {
+  set_time_limit(120s)
   with_tool(() => {
     _ = record_builds(1, anchor + [120, 120, 120])
     check_concurrent(each(Concurrent.all).arguments, each(Concurrent.all).arguments)

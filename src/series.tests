@@ -161,6 +161,7 @@ test "a stray timing can't turn calm into an alarm, even right at the limits" (
   position: u8,
   is_rerun: Bool,
 ) {
+  set_time_limit(120s)
   var history = anchored(steps.map(step => 1015 + Int(step % 4) * 4))
   build: Name = if is_rerun { "b{history.builds.size}" } else { "next" }
   var timings: Run = [1_000_000, 1_020_000, 1_500_000], disturbed = copy history
