@@ -41,17 +41,24 @@ fn within_build(timings: Run) -> F64 {
 
 // With a coarse timer most medians tie, so the other estimates are 0, though a median can still
 // flip by a whole tick. This makes two deviations a little more than one tick.
+//
+// Each build has its own say, since one stray timing could break a tick that all the others share.
 fn from_timer(builds: [Run]) -> F64 {
+  var ticks = builds.map(tick_noise)
+  ticks.sort_with((a, b) => a < b)
+  ticks[(ticks.size - 1) / 2]
+}
+
+fn tick_noise(timings: Run) -> F64 {
   // Timings that never vary say nothing about the timer.
-  varied = builds.count(timings => timings.min() != timings.max())
-  if 2 * varied <= builds.size { return 0.0 }
+  if timings.min() == timings.max() { return 0.0 }
 
   var tick = 0
-  for timings in builds {
-    for each in timings { tick = tick.gcd(each) }
-  }
+  for each in timings { tick = tick.gcd(each) }
 
-  0.55 * F64(tick) / middle(builds.map(timings => F64(run.median(timings))))
+  // A flip is measured from its faster side.
+  fastest = timings.min() else panic("a run has timings")
+  0.55 * F64(tick) / F64(max(run.median(timings) - tick, fastest))
 }
 
 // Estimated from the median absolute deviation, as for a normal distribution.

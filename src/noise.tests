@@ -33,6 +33,17 @@ test "a coarse timer's tick is noise, but timings that never vary have none" {
   expect learn(List.filled(40, [1000, 1000, 1000])) == 0
 }
 
+test "a stray timing doesn't hide a coarse timer's tick" {
+  var builds: List<Run> = List.filled(10, [1000, 1000, 1100])
+  builds[each(0..10)][each(0..3)] = each(1, 1003, 10_030)
+  expect learn(builds) == 55_000
+}
+
+test "a tick is measured from the faster of the two timings, unless that's a stray" {
+  expect learn(List.filled(40, [5, 6, 6])) == 110_000
+  expect learn(List.filled(40, [1, 1000, 1000])) < 1000
+}
+
 test "any timings give a noise in range" (first: Run, second: Run, rest: List<Run>) {
   _ = learn([first, second] + rest)
 }

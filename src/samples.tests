@@ -13,6 +13,12 @@ pub fn add_builds(edit history: Series, times: [Int]) {
   for time in times { add_run(edit history, exactly(time)) }
 }
 
+pub fn recorded(runs: [Run]) -> Series {
+  var history = Series.new()
+  for timings in runs { add_run(edit history, timings) }
+  history
+}
+
 // Five builds that set a reference of 1000, with no noise, and then these.
 pub fn anchored(times: [Int]) -> Series {
   var history = Series.new()

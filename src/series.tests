@@ -1,5 +1,5 @@
 import random
-import ./samples { add_builds, add_run, anchored, exactly, noisy_run }
+import ./samples { add_builds, add_run, anchored, exactly, noisy_run, recorded }
 
 fn Series.levels(self) -> List<Int> { @references.map(reference => reference.level / 1000) }
 
@@ -62,6 +62,23 @@ test "a stray timing in every build changes nothing" (stray: Timing, position: u
   }
 
   expect history.levels() == [1000]
+}
+
+const mostly_100: Run = [100_000, 100_000, 110_000]
+const mostly_110: Run = [100_000, 110_000, 110_000]
+
+test "with a coarse timer, a stray in an earlier build raises no alarm" {
+  var runs = List.filled(10, mostly_100) + List.filled(3, mostly_110)
+  expect recorded(runs).finding() == :steady
+  runs[7][2] = 1_003_000
+  expect recorded(runs).finding() == :steady
+}
+
+test "with a coarse timer, a stray in an earlier build doesn't lower the reference" {
+  var runs = List.filled(10, mostly_110) + List.filled(5, mostly_100)
+  expect recorded(runs).levels() == [110]
+  runs[7][2] = 1_003_000
+  expect recorded(runs).levels() == [110]
 }
 
 test "a slowdown names its builds" {
