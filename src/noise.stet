@@ -23,21 +23,45 @@ const normal_scale = 1.4826
 // millionths.
 const change_scale = 1_048_357
 
+// One stray timing can lower an estimate. So it comes with a ceiling, which is at least what the
+// estimate would be with any one timing replaced by any other.
+pub data Learned { estimate: Noise, ceiling: Noise }
+
 // What one build says about the noise.
 data Sample {
   level: Int,  // The logarithm of its median.
+  low: Int,    // The lowest that one timing could take that level.
+  high: Int,   // And the highest.
   error: Int,  // The standard error of its median.
   tick: Int,   // The noise that its timer would explain.
 }
 
 // Learns from the timings of consecutive builds, oldest first.
-pub fn learn(builds: [Run]) -> Noise {
+pub fn learn(builds: [Run]) -> Learned {
   require builds.size >= 2
 
   samples = builds.map(sample)
+  Learned { estimate: estimate(samples), ceiling: ceiling(samples) }
+}
+
+fn estimate(samples: [Sample]) -> Noise {
+  require samples.size >= 2
+
   within = rank.middle(samples.map(each => each.error))
   tick = rank.low_middle(samples.map(each => each.tick))
-  combine(builds.size, between_builds(samples), within, tick)
+  combine(samples.size, between_builds(samples, none), within, tick)
+}
+
+fn ceiling(samples: [Sample]) -> Noise {
+  require samples.size >= 2
+
+  var between = 0
+  for doubted in 0..samples.size { between = max(between, between_builds(samples, doubted)) }
+
+  // One timing can do anything to its own build's error and tick.
+  within = rank.middle(rank.one_raised(samples.map(each => each.error)))
+  tick = rank.low_middle(rank.one_raised(samples.map(each => each.tick)))
+  combine(samples.size, between, within, tick)
 }
 
 fn combine(builds: Int, between: Int, within: Int, tick: Int) -> Noise {
@@ -50,18 +74,43 @@ fn combine(builds: Int, between: Int, within: Int, tick: Int) -> Noise {
 
 // Goes by the changes from each build to the next, less their usual size. A step then spoils just
 // one change and a steady drift none, so neither is learned as noise.
-fn between_builds(samples: [Sample]) -> Int {
+//
+// If a build is doubted, this is the most that it could be wherever one timing took that build.
+fn between_builds(samples: [Sample], doubted: Int?) -> Int {
   require samples.size >= 2
 
-  changes = List.filled_by(samples.size - 1, at => samples[at + 1].level - samples[at].level)
-  usual = rank.middle(changes)
-  rank.middle(changes.map(change => (change - usual).abs()))
+  count = samples.size - 1
+  lows = List.filled_by(count, at => low(samples, at + 1, doubted) - high(samples, at, doubted))
+  highs = List.filled_by(count, at => high(samples, at + 1, doubted) - low(samples, at, doubted))
+  spread(lows, highs)
+}
+
+fn low(samples: [Sample], at: Int, doubted: Int?) -> Int {
+  if doubted == at { samples[at].low } else { samples[at].level }
+}
+
+fn high(samples: [Sample], at: Int, doubted: Int?) -> Int {
+  if doubted == at { samples[at].high } else { samples[at].level }
+}
+
+// Returns the most that the median absolute deviation could be, of changes within these limits.
+fn spread(lows: [Int], highs: [Int]) -> Int {
+  require lows.size == highs.size > 0
+
+  (low_center, high_center) = (rank.middle(lows), rank.middle(highs))
+  deviations = List.filled_by(lows.size, at => max(highs[at] - low_center, high_center - lows[at]))
+
+  // One stray build spoils two changes, so of just four, only the closer two can be trusted.
+  if lows.size <= 4 { rank.low_middle(deviations) } else { rank.middle(deviations) }
 }
 
 fn sample(timings: Run) -> Sample {
   levels: List<Int> = timings.map(level_of)
+  center = (levels.size - 1) / 2
   Sample {
-    level: rank.low_middle(levels),
+    level: rank.nth(levels, center),
+    low: rank.nth(levels, center - 1),
+    high: rank.nth(levels, center + 1),
     error: standard_error(levels),
     tick: tick_noise(timings),
   }

@@ -101,7 +101,7 @@ fn medians(builds: [Build]) -> List<Timing> {
 }
 
 fn learn_noise(builds: [Build]) -> Noise {
-  noise.learn(builds.last_items(noise.max_builds).map(build => build.timings()))
+  noise.learn(builds.last_items(noise.max_builds).map(build => build.timings())).estimate
 }
 
 // Adds a run to the build of this name, which becomes the latest if it's new.
