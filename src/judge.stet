@@ -16,15 +16,22 @@ pub table Rule | deviations: u8 | votes: Size | builds: Size {
   sustained    | 2              | 8           | 10
 }
 
+// No rule looks further back than this many builds.
+pub const max_voters = 10
+
 pub type Finding =
   | steady
   | maybe_faster
   | maybe_slower
-  | maybe_fixed  // A rule holds, but the latest build is fine.
-  | slower       // This is the alarm.
+  | maybe_fixed    // A rule holds, but the latest build is fine.
+  | likely_slower  // A rule holds, but it might not if one timing were different.
+  | slower         // This is the alarm.
 
 // True if there's no sign of a slowdown.
 pub fn Finding.is_calm(self) -> Bool { self is :steady | :maybe_faster }
+
+// True if there's a slowdown to name, which may then be accepted.
+pub fn Finding.is_slowdown(self) -> Bool { self is :likely_slower | :slower }
 
 // What builds are compared with.
 pub data Yardstick { reference: Timing, noise: Noise }
@@ -81,6 +88,22 @@ pub fn Yardstick.slow_level(self, voters: [Timing]) -> Timing {
   claim result > @reference
 
   run.median(voters.last_items(reference_builds).filter(median => @is_slow(median, :sustained)))
+}
+
+// One stray timing can move the reference and the noise, and so all the votes at once. `lenient`
+// has the most that each could be without it, and only that can raise an alarm.
+pub data Yardsticks { usual: Yardstick, lenient: Yardstick }
+
+pub fn Yardsticks.judge(self, voters: [Timing], latest: Timing) -> Finding {
+  finding = @usual.judge(voters, latest)
+  if finding is :slower and @lenient.judge(voters, latest) is not :slower { return :likely_slower }
+
+  finding
+}
+
+// The reference's ceiling isn't used, since that would make an improvement easier.
+pub fn Yardsticks.improvement(self, voters: [Timing]) -> Timing? {
+  Yardstick { reference: @usual.reference, noise: @lenient.noise }.improvement(voters)
 }
 
 // Whatever one build measures, it can't make the difference between calm and an alarm.

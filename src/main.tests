@@ -86,6 +86,24 @@ test "a step is doubted, confirmed and fixed" with scenarios {
   })
 }
 
+test "a slowdown that one timing could change is named, and can be accepted" with scenarios {
+  with_tool(() => {
+    _ = record_builds(1, [100, 100])
+    _ = run_command("record -m ci -b b3", input: "sort 1ms 100ms 110ms")
+    stdout = """
+      machine ci
+      benchmark  build   median  reference  change  noise  verdict
+      sort       b8     110.0ms    100.0ms  +10.0%   0.0%  slower?
+
+      sort: 100.0ms -> 110.0ms (+10.0%), a step at build b4. One timing could change that. Measure the next build, or accept it.
+
+      """
+    expect record_builds(4, List.filled(5, 110)) == CommandResult { exit_code: 3, stdout }
+    expect run_command("accept sort -m ci -r why").exit_code == 0
+    expect run_command("check").stdout.ends_with("steady\n")
+  })
+}
+
 test "an improvement is announced once" with scenarios {
   with_tool(() => {
     expect record_builds(1, anchor + [80, 80, 80, 80]).stdout.ends_with("faster?\n")

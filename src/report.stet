@@ -21,17 +21,19 @@ pub fn Outcome.worse(self, other: Outcome) -> Outcome {
 
 table outcome_of(finding: Finding?) -> Outcome {
   some(:slower)                             => :alarm
+  some(:likely_slower)                      => :measure_again
   some(:maybe_slower) or some(:maybe_fixed) => :measure_again
   some(:steady) or some(:maybe_faster)      => :fine
   none                                      => :fine
 }
 
 table label(finding: Finding) -> Str {
-  :steady       => "steady"
-  :maybe_faster => "faster?"
-  :maybe_slower => "unsure"
-  :maybe_fixed  => "unsure"
-  :slower       => "SLOWER"
+  :steady        => "steady"
+  :maybe_faster  => "faster?"
+  :maybe_slower  => "unsure"
+  :maybe_fixed   => "unsure"
+  :likely_slower => "slower?"
+  :slower        => "SLOWER"
 }
 
 pub data Report { text: Text, outcome: Outcome }
@@ -72,7 +74,13 @@ fn row(benchmark: Name, history: Series) -> List<Text> {
 fn remark(history: Series) -> Text? {
   reference = (try history.yardstick()).reference
   if history.slowdown() is some(slowdown) {
-    return "{shift(reference, slowdown.level)}, {origin(slowdown)}. Fix it, or accept it."
+    advice = if history.finding() is some(:slower) {
+      "Fix it, or accept it."
+    } else {
+      "One timing could change that. Measure the next build, or accept it."
+    }
+
+    return "{shift(reference, slowdown.level)}, {origin(slowdown)}. {advice}"
   }
 
   // Only other builds can confirm a change, so one more run of this one is enough.
@@ -86,7 +94,7 @@ fn remark(history: Series) -> Text? {
   match try history.finding() {
     :maybe_slower => "may be slower. {request}"
     :maybe_fixed => "was slower, and may be fixed. Measure the next build."
-    :maybe_faster | :steady | :slower => improvement(history)
+    :maybe_faster | :steady | :likely_slower | :slower => improvement(history)
   }
 }
 

@@ -18,6 +18,13 @@ pub fn median(timings: [Timing]) -> Timing {
   timings.sorted()[(timings.size - 1) / 2]
 }
 
+// The lowest that the median could be if any one timing were replaced.
+pub fn lowest_median(timings: Run) -> Timing { timings.sorted()[(timings.size - 1) / 2 - 1] }
+
+// And the highest.
+pub fn highest_median(timings: Run) -> Timing { timings.sorted()[(timings.size - 1) / 2 + 1] }
+
+expect (lowest_median([40, 10, 30, 20]), highest_median([40, 10, 30, 20])) == (10, 30)
 expect median([30, 10, 20]) == 20
 expect median([40, 10, 30, 20]) == 20
 expect median([10, 9_000_000, 11]) == 11

@@ -1,9 +1,9 @@
 // The history of one benchmark on one machine.
 import json { Json }
 import unicode
-import ./judge { Finding, Yardstick, reference_builds }
+import ./judge { Finding, Yardstick, Yardsticks, reference_builds }
 import ./name { Name }
-import ./noise { Noise }
+import ./noise { Learned, Noise }
 import ./onset { Shape }
 import ./run { Run }
 import ./timing { Timing }
@@ -19,7 +19,7 @@ pub fn Build.median(self) -> Timing {
   run.median(@timings())
 }
 
-// A confirmed slowdown, and the range of builds that it came from.
+// A slowdown, and the range of builds that it came from.
 pub data Slowdown { level: Timing, shape: Shape, first_build: Name, last_build: Name }
 
 pub type Reason = Text where not unicode.trim(it).is_empty(), "can't be blank"
@@ -31,12 +31,18 @@ pub type Cause = first | improved | accepted(Acceptance)
 pub data NoSlowdown {}
 
 // `builds_seen` is how many builds there were when it was set. Only later ones vote against it.
-pub data Reference { level: Timing, builds_seen: Size, cause: Cause }
+pub data Reference {
+  level: Timing,
+  builds_seen: Size,
+  cause: Cause,
+  ceiling: Timing? = none,  // The most that `level` could be if one timing were different.
+}
 
 pub type Series {
   pub readonly builds: List<Build> = [],
   pub readonly references: List<Reference> = [],  // The last one is in force.
   noise: Noise = 0,
+  noise_ceiling: Noise = 0,  // The most that `noise` could be if one timing were different.
 }
   // Wherever the reference got slower, there's an acceptance, and so a reason.
   claim every at in 1..@references.size {
@@ -54,6 +60,18 @@ pub fn Series.yardstick(self) -> Yardstick? {
   Yardstick { reference: (try @references.last()).level, noise: @noise }
 }
 
+// A history that was saved before there were ceilings has none, and nor has an accepted level.
+fn Series.yardsticks(self) -> Yardsticks? {
+  reference = try @references.last()
+  Yardsticks {
+    usual: try @yardstick(),
+    lenient: Yardstick {
+      reference: max(reference.level, reference.ceiling else reference.level),
+      noise: max(@noise, @noise_ceiling),
+    },
+  }
+}
+
 pub fn Series.finding(self) -> Finding? {
   // An alarm takes three builds that each have two timings over 2% slower than the reference.
   claim if result is some(:slower) {
@@ -61,18 +79,18 @@ pub fn Series.finding(self) -> Finding? {
       and @builds.count(build => has_two_slow(build, reference.level)) >= 3
   }
 
-  yardstick = try @yardstick()
+  yardsticks = try @yardsticks()
   voters = @voters()
-  proof votes_are_backed(@builds, voters, yardstick.reference)
-  yardstick.judge(voters, @builds[@builds.size - 1].median())
+  proof votes_are_backed(@builds, voters, yardsticks.usual.reference)
+  yardsticks.judge(voters, @builds[@builds.size - 1].median())
 }
 
-// Returns none unless there's an alarm.
+// Returns none unless a slowdown is confirmed or likely.
 pub fn Series.slowdown(self) -> Slowdown? {
-  claim (result is not none) == (@finding() is some(:slower))
+  claim (result is not none) == (@finding() is some(:likely_slower | :slower))
   claim if result is some(slowdown) { slowdown.level > @references[@references.size - 1].level }
 
-  if @finding() is not some(:slower) { return none }
+  if not (try @finding()).is_slowdown() { return none }
   yardstick = try @yardstick()
   level = yardstick.slow_level(@voters())
 
@@ -91,7 +109,14 @@ fn Series.voters(self) -> List<Timing> {
   require not @references.is_empty()
   claim are_backed(@builds, result)
 
-  medians(@builds[@references[@references.size - 1].builds_seen..])
+  medians(@voting_builds())
+}
+
+// The builds since the reference was set, as far back as any rule looks.
+fn Series.voting_builds(self) -> [Build] {
+  require not @references.is_empty()
+
+  @builds[@references[@references.size - 1].builds_seen..].last_items(judge.max_voters)
 }
 
 fn medians(builds: [Build]) -> List<Timing> {
@@ -100,8 +125,8 @@ fn medians(builds: [Build]) -> List<Timing> {
   builds.map(build => build.median())
 }
 
-fn learn_noise(builds: [Build]) -> Noise {
-  noise.learn(builds.last_items(noise.max_builds).map(build => build.timings())).estimate
+fn learn_noise(builds: [Build]) -> Learned {
+  noise.learn(builds.last_items(noise.max_builds).map(build => build.timings()))
 }
 
 // Adds a run to the build of this name, which becomes the latest if it's new.
@@ -137,31 +162,71 @@ pub fn Series.record(edit self, build_name: Name, timings: Run) {
 }
 
 fn Series.add_build(edit self, take build: Build) {
-  // This comes first, so that a build has no say in the noise that it's judged by. And it waits for
-  // calm, so that a slowdown that's erratic can't be explained away as noise.
-  if @finding() is some(finding) and finding.is_calm() { @noise = learn_noise(@builds) }
+  // This comes first, so that a build has no say in the noise that it's judged by.
+  if not @references.is_empty() {
+    learned = @next_noise()
+    (@noise, @noise_ceiling) = (learned.estimate, learned.ceiling)
+  }
 
   @builds.push(build)
   if @builds.size == reference_builds {
-    @noise = learn_noise(@builds)
-    times = medians(@builds)
-    level = run.median(times)
-    proof votes_are_backed(@builds, times, level)
-    @references.push(Reference { level, builds_seen: @builds.size, cause: :first })
+    learned = learn_noise(@builds)
+    (@noise, @noise_ceiling) = (learned.estimate, learned.ceiling)
+    @references.push(reference_from(@builds, :first))
   }
 }
 
+// The noise only rises while it's calm, so that a slowdown that's erratic can't be explained away.
+//
+// A stray timing can itself end the calm. So the ceiling is relearned whenever it could have been
+// calm without one, and the noise always falls with the estimate, to stay under that ceiling.
+fn Series.next_noise(self) -> Learned {
+  require not @references.is_empty()
+
+  (some(yardsticks), some(finding)) = (@yardsticks(), @finding()) else panic("there's a reference")
+  learned = learn_noise(@builds)
+  could_be_calm = finding is not :slower and @is_calm_at_best(yardsticks.lenient)
+  Learned {
+    estimate: if finding.is_calm() { learned.estimate } else { min(@noise, learned.estimate) },
+    ceiling: if could_be_calm { learned.ceiling } else { yardsticks.lenient.noise },
+  }
+}
+
+// True if it's calm once each build is forgiven one timing.
+fn Series.is_calm_at_best(self, yardstick: Yardstick) -> Bool {
+  require not @references.is_empty()
+
+  voters = @voting_builds().map(build => run.lowest_median(build.timings()))
+  yardstick.judge(voters, run.lowest_median(@builds[@builds.size - 1].timings())).is_calm()
+}
+
 fn Series.tighten(edit self) {
-  yardstick = @yardstick() else return
-  voters = @voters()
-  level = yardstick.improvement(voters) else return
-  proof votes_are_backed(@builds, voters, level)
-  @references.push(Reference { level, builds_seen: @builds.size, cause: :improved })
+  yardsticks = @yardsticks() else return
+  if yardsticks.improvement(@voters()) is none { return }
+  @references.push(reference_from(@builds, :improved))
+}
+
+// Makes a reference from the median of the last builds.
+fn reference_from(builds: [Build], take cause: Cause) -> Reference {
+  require builds.size >= reference_builds
+
+  basis = builds.last_items(reference_builds)
+  times = medians(basis)
+  level = run.median(times)
+  var ceiling = level
+  for doubted, build in basis {
+    var raised = copy times
+    raised[doubted] = run.highest_median(build.timings())
+    ceiling = max(ceiling, run.median(raised))
+  }
+
+  proof votes_are_backed(builds, times, level)
+  Reference { level, builds_seen: builds.size, cause, ceiling }
 }
 
 // Makes the present slowdown's level the reference.
 pub fn Series.accept(edit self, reason: Reason) {
-  claim succeeds == ((old self).finding() is some(:slower))
+  claim succeeds == ((old self).finding() is some(:likely_slower | :slower))
   claim if fails { self == old self }
   claim @builds == old @builds
   claim if succeeds {

@@ -81,6 +81,42 @@ test "with a coarse timer, a stray in an earlier build doesn't lower the referen
   expect recorded(runs).levels() == [110]
 }
 
+test "with a fine timer, a stray in an earlier build raises no alarm" {
+  var runs: List<Run> = [
+    [1011, 954, 996],
+    [1029, 959, 971],
+    [1006, 985, 992],
+    [977, 960, 970],
+    [973, 980, 978],
+    [1058, 1053, 1015],
+    [1051, 1061, 1018],
+    [1039, 1035, 1056],
+    [990, 1068, 1063],
+    [1048, 1054, 1054],
+  ]
+  expect recorded(runs[..each(5..=10)]).finding() == :steady
+  runs[7][1] = 10_000
+  expect recorded(runs).finding() == :likely_slower
+}
+
+test "a stray that moves the first reference raises no alarm" {
+  var runs =
+    [exactly(100), exactly(100), [100_000, 110_000, 110_000]] + List.filled(20, exactly(110))
+  expect recorded(runs).finding() == :steady
+  runs[2][2] = 1
+  expect recorded(runs).finding() == :likely_slower
+}
+
+test "a stray that ends the calm doesn't freeze the noise that an alarm is judged by" {
+  // The machine gets noisier from b6 on, and that's first learned after b10.
+  var runs: List<Run> = List.filled(5, [1000, 1000, 1000])
+    + List.filled(5, [800, 1000, 1200])
+    + List.filled(5, [890, 1090, 1290])
+  expect recorded(runs).finding() == :steady
+  runs[9][0] = 9000
+  expect recorded(runs).finding() == :likely_slower
+}
+
 test "a slowdown names its builds" {
   expect anchored([1000, 1200, 1200, 1200]).slowdown()
     == Slowdown { level: 1_200_000, shape: :step, first_build: "b7", last_build: "b7" }
@@ -172,6 +208,19 @@ test "a slowdown that's erratic isn't learned as noise" {
   expect history.finding() == :slower
 }
 
+test "an erratic slowdown isn't learned as noise when the timings vary too" {
+  var rng = random.new(7), alarms = 0
+  for _ in 0..20 {
+    history = recorded(List.filled_by(80, at => {
+      noisy_run(edit rng, if at < 20 { 1000.0 } else { 1100.0 + 2000.0 * rng.float() }, 0.01)
+    }))
+
+    if history.finding() == :slower { alarms += 1 }
+  }
+
+  expect alarms == 20
+}
+
 test "a stray timing can't turn calm into an alarm, even right at the limits" (
   steps: List<u8>,
   stray: Timing,
@@ -187,5 +236,51 @@ test "a stray timing can't turn calm into an alarm, even right at the limits" (
   disturbed.record(build, timings)
   if history.finding() is some(finding) and finding.is_calm() {
     expect disturbed.finding() != :slower
+  }
+}
+
+// Sixteen builds whose time changes once, by about as much as it takes to be noticed.
+fn borderline_runs(edit rng: random.Rng) -> List<Run> {
+  (tick, timings) = ([1, 1, 10, 50][rng.below(4)], 3 + rng.below(2))
+  (start, change) = (3 + rng.below(8), F64(rng.below(241) - 120))
+  List.filled_by(16, at => {
+    level = 1000.0 + 10.0 * rng.normal() + if at < start { 0.0 } else { change }
+    List.filled_by(timings, _ => {
+      tick * (((level + 20.0 * rng.normal()) / F64(tick)).round().to_int() else panic("it fits"))
+    })
+  })
+}
+
+// Records both lists of runs side by side, for as long as their references are set together.
+fn expect_stray_decides_nothing(runs: [Run], disturbed_runs: [Run]) {
+  var clean = Series.new(), disturbed = Series.new()
+  for at, timings in runs {
+    was = disturbed.yardstick()
+    add_run(edit clean, timings)
+    add_run(edit disturbed, disturbed_runs[at])
+
+    // An improvement needs four builds that are fast without the stray.
+    if was is some(before) and disturbed.yardstick()?.reference != before.reference {
+      limit = 1.0 + max(0.02, 2.0 * noise.as_fraction(clean.noise))
+      recent = runs[..at + 1].last_items(5)
+      expect recent.count(each => F64(run.median(each)) * limit < F64(before.reference)) >= 4
+    }
+
+    if clean.references.size != disturbed.references.size { return }
+    if clean.finding() is some(finding) and finding.is_calm() {
+      expect disturbed.finding() != :slower
+    }
+  }
+}
+
+test "a stray timing in any build neither raises an alarm nor tightens the reference" (seed: u16) {
+  set_time_limit(120s)
+  var rng = random.new(seed)
+  runs = borderline_runs(edit rng)
+  for at, timings in runs {
+    var others = copy runs
+    others[at][rng.below(timings.size)] = [1, 10_003][rng.below(2)]
+    expect_stray_decides_nothing(runs, others)
+    expect_stray_decides_nothing(others, runs)
   }
 }
