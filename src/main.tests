@@ -205,6 +205,21 @@ test "a history whose reference got slower without a reason is refused" with sce
   })
 }
 
+test "a history that lists a build more than once is refused, and left alone" with scenarios {
+  with_tool(() => {
+    _ = record_builds(1, anchor + [120, 120, 120])
+    text = saved() else panic("it was saved")
+    repeated = each("b6", "b1")
+    merged = text.replace("b7", repeated).replace("b8", each(repeated, "b8"))
+    write_file(".creepwatch/ci.json", merged)
+    command =
+      each("check", "history sort -m ci", "accept sort -m ci -r why", "record timings -m ci -b b9")
+    expect run_command(command)
+      == refusal("ci.json lists the build {repeated} of sort more than once")
+    expect saved() == merged
+  })
+}
+
 test "history lists each build once, and each reference with its reason" with scenarios {
   with_tool(() => {
     _ = record_builds(1, anchor + [120, 120, 120])

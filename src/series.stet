@@ -55,6 +55,33 @@ pub Series is Json
 
 pub fn Series.new() -> Series { Series {} }
 
+// True if each build has one place, and so one vote.
+pub spec fn Series.has_each_build_once(self) -> Bool {
+  every at in 0..@builds.size {
+    every earlier in 0..at { @builds[earlier].name != @builds[at].name }
+  }
+}
+
+// Recording never repeats a build, but a history file that was merged or edited may.
+pub fn Series.repeated_build(self) -> Name? {
+  claim (result is none) == @has_each_build_once()
+
+  var seen = Set<Str>()
+  for at, build in @builds {
+    invariant every name: Text {
+      seen.has(name) == @builds[..at].any(each => each.name == name)
+    }
+
+    invariant every later in 0..at {
+      every earlier in 0..later { @builds[earlier].name != @builds[later].name }
+    }
+
+    if not seen.add(build.name) { return build.name }
+  }
+
+  none
+}
+
 // Returns none until there are enough builds for a reference.
 pub fn Series.yardstick(self) -> Yardstick? {
   Yardstick { reference: (try @references.last()).level, noise: @noise }
@@ -147,6 +174,7 @@ pub fn Series.record(edit self, build_name: Name, timings: Run) {
   claim @builds.size
     == old @builds.size + if (old @builds).any(build => build.name == build_name) { 0 } else { 1 }
   claim @builds.any(build => build.name == build_name)
+  claim if (old self).has_each_build_once() { @has_each_build_once() }
   claim every at, build in old @builds {
     @builds[at].name == build.name and (build.name == build_name or @builds[at] == build)
   }

@@ -2,13 +2,14 @@
 import io
 import json
 import ./machine { Machine }
-import ./name { MachineName }
+import ./name { MachineName, Name }
 
 pub type Problem =
   | empty
   | missing(MachineName)
   | damaged(MachineName, why: Text)
   | misplaced(MachineName, owner: MachineName)
+  | repeated(MachineName, benchmark: Name, build: Name)
 
 pub fn Problem.message(self) -> Text {
   match self {
@@ -16,6 +17,8 @@ pub fn Problem.message(self) -> Text {
     :missing(name) => "nothing has been recorded for the machine {name}"
     :damaged(name, why) => "{name}.json can't be read: {why}"
     :misplaced(name, owner) => "{name}.json has the history of another machine, {owner}"
+    :repeated(name, benchmark, build) =>
+      "{name}.json lists the build {build} of {benchmark} more than once"
   }
 }
 
@@ -62,8 +65,17 @@ fn file_of(folder: Path, machine_name: MachineName) -> Path { "{folder}/{machine
 // The name is checked, since a file may have been copied, or the disk may ignore case.
 fn decode(machine_name: MachineName, saved: [u8]) -> Machine {
   claim if succeeds { result.name == machine_name }
+  claim if succeeds {
+    every _, history in result.benchmarks { history.has_each_build_once() }
+  }
 
   found = json.decode_saved<Machine>(saved) catch e { fail Problem.damaged(machine_name, "{e}") }
   if found.name != machine_name { fail Problem.misplaced(machine_name, found.name) }
+  for benchmark, history in found.benchmarks {
+    if history.repeated_build() is some(build) {
+      fail Problem.repeated(machine_name, benchmark, build)
+    }
+  }
+
   found
 }
