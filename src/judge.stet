@@ -76,6 +76,11 @@ pub fn Yardstick.improvement(self, voters: [Timing]) -> Timing? {
     level < @reference and voters.count(median => median <= level) >= 3
   }
 
+  // That's when each of the last five is over 2% and over two deviations faster.
+  claim (result is not none)
+    == (voters.size >= 5
+      and voters.last_items(5).all(median => is_faster(median, @reference, @noise)))
+
   recent = voters.last_items(reference_builds)
   if recent.size < reference_builds { return none }
   if recent.all(median => @is_fast(median, :sustained)) { run.median(recent) } else { none }
@@ -102,8 +107,13 @@ pub fn Yardsticks.judge(self, voters: [Timing], latest: Timing) -> Finding {
 }
 
 // The reference's ceiling isn't used, since that would make an improvement easier.
-pub fn Yardsticks.improvement(self, voters: [Timing]) -> Timing? {
-  Yardstick { reference: @usual.reference, noise: @lenient.noise }.improvement(voters)
+pub fn Yardsticks.is_improved(self, voters: [Timing]) -> Bool {
+  Yardstick { reference: @usual.reference, noise: @lenient.noise }.improvement(voters) is not none
+}
+
+// The reference is over 2% and over two deviations slower than this median.
+pub spec fn is_faster(median: Int, reference: Int, noise: Int) -> Bool {
+  100 * reference > 102 * median and 1_000_000 * reference > (1_000_000 + 2 * noise) * median
 }
 
 // Whatever one build measures, it can't make the difference between calm and an alarm.

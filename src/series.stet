@@ -14,7 +14,7 @@ pub data Build { name: Name, first_run: Run, reruns: List<Run> = [] }
 pub fn Build.timings(self) -> Run { @first_run + @reruns.flat_map(rerun => rerun) }
 
 pub fn Build.median(self) -> Timing {
-  claim is_backed(self, result)
+  claim is_median(self, result)
 
   run.median(@timings())
 }
@@ -100,15 +100,16 @@ fn Series.yardsticks(self) -> Yardsticks? {
 }
 
 pub fn Series.finding(self) -> Finding? {
-  // An alarm takes three builds that each have two timings over 2% slower than the reference.
-  claim if result is some(:slower) {
+  // A slowdown takes three of the last ten builds, all since the reference was set, that each have
+  // two timings over 2% slower than it.
+  claim if result is some(:likely_slower | :slower) {
     @references.last() is some(reference)
-      and @builds.count(build => has_two_slow(build, reference.level)) >= 3
+      and @recent_builds().count(build => has_two_slow(build, reference.level)) >= 3
   }
 
   yardsticks = try @yardsticks()
   voters = @voters()
-  proof votes_are_backed(@builds, voters, yardsticks.usual.reference)
+  proof votes_are_backed(@recent_builds(), voters, yardsticks.usual.reference)
   yardsticks.judge(voters, @builds[@builds.size - 1].median())
 }
 
@@ -134,7 +135,7 @@ pub fn Series.slowdown(self) -> Slowdown? {
 
 fn Series.voters(self) -> List<Timing> {
   require not @references.is_empty()
-  claim are_backed(@builds, result)
+  claim are_medians(@recent_builds(), result)
 
   medians(@voting_builds())
 }
@@ -142,12 +143,13 @@ fn Series.voters(self) -> List<Timing> {
 // The builds since the reference was set, as far back as any rule looks.
 fn Series.voting_builds(self) -> [Build] {
   require not @references.is_empty()
+  claim result == @recent_builds()
 
   @builds[@references[@references.size - 1].builds_seen..].last_items(judge.max_voters)
 }
 
 fn medians(builds: [Build]) -> List<Timing> {
-  claim are_backed(builds, result)
+  claim are_medians(builds, result)
 
   builds.map(build => build.median())
 }
@@ -165,9 +167,17 @@ pub fn Series.record(edit self, build_name: Name, timings: Run) {
     @references.last() is some(now) and now.level <= was.level
   }
 
-  // It only sets a reference that three builds have each reached with two timings.
+  // It only sets a reference that three of the last five builds have each reached with two timings.
+  claim @references.size <= old @references.size + 1
   claim every reference in @references[old @references.size..] {
-    @builds.count(build => has_two_as_fast(build, reference.level)) >= 3
+    reference.builds_seen == @builds.size
+      and @builds.last_items(5).count(build => has_two_as_fast(build, reference.level)) >= 3
+  }
+
+  // To lower one, all five have to come after it, and have two timings over 2% faster.
+  claim if old @references.last() is some(was) and @references.size > old @references.size {
+    was.builds_seen + 5 <= @builds.size
+      and every build in @builds.last_items(5) { has_two_fast(build, was.level) }
   }
 
   // A build that's known already gets no second place, and a new one gets just one.
@@ -230,13 +240,24 @@ fn Series.is_calm_at_best(self, yardstick: Yardstick) -> Bool {
 
 fn Series.tighten(edit self) {
   yardsticks = @yardsticks() else return
-  if yardsticks.improvement(@voters()) is none { return }
+  voters = @voters()
+  if not yardsticks.is_improved(voters) { return }
+
+  prove every at, build in @builds.last_items(5) {
+    has_two_fast(build, yardsticks.usual.reference)
+  } by {
+    fast_median_is_backed(build, voters[voters.size - 5 + at], yardsticks.usual.reference)
+  }
+
   @references.push(reference_from(@builds, :improved))
 }
 
 // Makes a reference from the median of the last builds.
 fn reference_from(builds: [Build], take cause: Cause) -> Reference {
   require builds.size >= reference_builds
+  claim result.builds_seen == builds.size and result.cause == old cause
+  claim result.level == run.median(medians(builds.last_items(5)))
+  claim builds.last_items(5).count(build => has_two_as_fast(build, result.level)) >= 3
 
   basis = builds.last_items(reference_builds)
   times = medians(basis)
@@ -248,7 +269,7 @@ fn reference_from(builds: [Build], take cause: Cause) -> Reference {
     ceiling = max(ceiling, run.median(raised))
   }
 
-  proof votes_are_backed(builds, times, level)
+  proof votes_are_backed(basis, times, level)
   Reference { level, builds_seen: builds.size, cause, ceiling }
 }
 
@@ -270,6 +291,16 @@ pub fn Series.accept(edit self, reason: Reason) {
   @references.push(Reference { level, builds_seen: @builds.size, cause })
 }
 
+// The last ten builds, leaving out any that were there when the reference was set.
+spec fn Series.recent_builds(self) -> [Build] {
+  reference = @references.last() else return []
+  @builds[max(reference.builds_seen, @builds.size - 10)..]
+}
+
+spec fn has_two_fast(build: Build, reference: Int) -> Bool {
+  all_timings(build).count(time => 102 * time < 100 * reference) >= 2
+}
+
 spec fn has_two_slow(build: Build, reference: Int) -> Bool {
   all_timings(build).count(time => 100 * time > 102 * reference) >= 2
 }
@@ -282,19 +313,20 @@ spec fn all_timings(build: Build) -> [Timing] {
   build.first_run + build.reruns.flat_map(rerun => rerun)
 }
 
-// At least two of the build's timings are on each side of this one.
-spec fn is_backed(build: Build, median: Int) -> Bool {
-  has_two_as_fast(build, median) and all_timings(build).count(time => time >= median) >= 2
+// Half of the build's timings are on each side of this one, and so at least two are.
+spec fn is_median(build: Build, median: Int) -> Bool {
+  timings = all_timings(build)
+  timings.size >= 3
+    and 2 * timings.count(time => time <= median) >= timings.size
+    and 2 * timings.count(time => time >= median) > timings.size
 }
 
-// Each of the times is backed by its own build, among the last ones.
-spec fn are_backed(builds: [Build], times: [Timing]) -> Bool {
-  times.size <= builds.size
-    and every at in 0..times.size { is_backed(builds[builds.size - times.size + at], times[at]) }
+spec fn are_medians(builds: [Build], times: [Timing]) -> Bool {
+  times.size == builds.size and every at, build in builds { is_median(build, times[at]) }
 }
 
 proof fn votes_are_backed(builds: [Build], times: [Timing], level: Int) {
-  require are_backed(builds, times)
+  require are_medians(builds, times)
   claim builds.count(build => has_two_slow(build, level))
     >= times.count(time => 100 * time > 102 * level)
   claim builds.count(build => has_two_as_fast(build, level)) >= times.count(time => time <= level)
@@ -302,4 +334,9 @@ proof fn votes_are_backed(builds: [Build], times: [Timing], level: Int) {
   if times.size > 0 {
     votes_are_backed(builds[..builds.size - 1], times[..times.size - 1], level)
   }
+}
+
+proof fn fast_median_is_backed(build: Build, median: Int, level: Int) {
+  require is_median(build, median)
+  claim if 102 * median < 100 * level { has_two_fast(build, level) }
 }
