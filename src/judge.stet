@@ -40,6 +40,8 @@ pub data Yardstick { reference: Timing, noise: Noise }
 pub fn Yardstick.tolerance(self, rule: Rule) -> Int { max(min_change, rule.deviations * @noise) }
 
 pub fn Yardstick.is_slow(self, median: Timing, rule: Rule) -> Bool {
+  claim result == is_slower(median, @reference, rule.deviations * @noise)
+
   exceeds(median, @reference, @tolerance(rule))
 }
 
@@ -60,6 +62,8 @@ fn Yardstick.missing_votes(self, voters: [Timing], rule: Rule) -> Int {
 pub fn Yardstick.judge(self, voters: [Timing], latest: Timing) -> Finding {
   // An alarm takes three builds that are each over 2% slower than the reference.
   claim if result is :slower { voters.count(median => 100 * median > 102 * @reference) >= 3 }
+
+  claim if @is_lasting(voters) and latest == voters[voters.size - 1] { result is :slower }
 
   missing = min(@missing_votes(voters, :sharp), @missing_votes(voters, :sustained))
   if missing <= 0 {
@@ -91,6 +95,7 @@ pub fn Yardstick.improvement(self, voters: [Timing]) -> Timing? {
 pub fn Yardstick.slow_level(self, voters: [Timing]) -> Timing {
   require @judge(voters, voters.last() else @reference) is :slower
   claim result > @reference
+  claim is_slow_level(result, voters, @reference, @noise)
 
   run.median(voters.last_items(reference_builds).filter(median => @is_slow(median, :sustained)))
 }
@@ -100,6 +105,13 @@ pub fn Yardstick.slow_level(self, voters: [Timing]) -> Timing {
 pub data Yardsticks { usual: Yardstick, lenient: Yardstick }
 
 pub fn Yardsticks.judge(self, voters: [Timing], latest: Timing) -> Finding {
+  claim if @lenient.covers(@usual)
+      and @lenient.is_lasting(voters)
+      and latest == voters[voters.size - 1] {
+    result is :slower
+  }
+
+  proof if @lenient.covers(@usual) { slower_for_both(@lenient, @usual) }
   finding = @usual.judge(voters, latest)
   if finding is :slower and @lenient.judge(voters, latest) is not :slower { return :likely_slower }
 
@@ -109,6 +121,43 @@ pub fn Yardsticks.judge(self, voters: [Timing], latest: Timing) -> Finding {
 // The reference's ceiling isn't used, since that would make an improvement easier.
 pub fn Yardsticks.is_improved(self, voters: [Timing]) -> Bool {
   Yardstick { reference: @usual.reference, noise: @lenient.noise }.improvement(voters) is not none
+}
+
+// This time is over 2% and over `millionths` slower than the reference.
+pub spec fn is_slower(time: Int, reference: Int, millionths: Int) -> Bool {
+  100 * time > 102 * reference and 1_000_000 * time > (1_000_000 + millionths) * reference
+}
+
+// The last three builds are over three deviations slower, or the last eight are over two.
+pub spec fn Yardstick.is_lasting(self, voters: [Timing]) -> Bool {
+  are_last_slower(voters, 3, @reference, 3 * @noise)
+    or are_last_slower(voters, 8, @reference, 2 * @noise)
+}
+
+pub spec fn are_last_slower(voters: [Timing], count: Int, reference: Int, millionths: Int) -> Bool {
+  0 <= count <= voters.size and every at in voters.size - count..voters.size {
+    is_slower(voters[at], reference, millionths)
+  }
+}
+
+// `level` is the median of those of the last five builds that are over two deviations slower.
+pub spec fn is_slow_level(level: Int, voters: [Timing], reference: Int, noise: Int) -> Bool {
+  slow = voters[max(voters.size - 5, 0)..].filter(time => is_slower(time, reference, 2 * noise))
+  2 * slow.count(time => time <= level) >= slow.size
+    and 2 * slow.count(time => time >= level) > slow.size
+}
+
+// This yardstick is at least as lenient as the other.
+pub spec fn Yardstick.covers(self, other: Yardstick) -> Bool {
+  @reference >= other.reference and @noise >= other.noise
+}
+
+proof fn slower_for_both(lenient: Yardstick, strict: Yardstick) {
+  require lenient.covers(strict)
+  claim (1_000_000 + 2 * lenient.noise) * lenient.reference
+    >= (1_000_000 + 2 * strict.noise) * strict.reference
+  claim (1_000_000 + 3 * lenient.noise) * lenient.reference
+    >= (1_000_000 + 3 * strict.noise) * strict.reference
 }
 
 // The reference is over 2% and over two deviations slower than this median.

@@ -27,6 +27,15 @@ pub fn Machine.record(edit self, build: Name, runs: Map<Name, Run>) {
     @benchmarks.get(benchmark) is some(now) and is_no_slower(now, was)
   }
 
+  // Each run goes to its own benchmark, and the benchmarks that aren't named are left alone.
+  claim every benchmark, timings in runs {
+    @benchmarks.get(benchmark) is some(now) and has_run(now, build, timings)
+  }
+
+  claim every other: Name {
+    runs.has(other) or @benchmarks.get(other) == (old @benchmarks).get(other)
+  }
+
   for benchmark, timings in runs {
     @benchmarks.get_or_insert(benchmark, Series.new()).record(build, timings)
   }
@@ -35,9 +44,23 @@ pub fn Machine.record(edit self, build: Name, runs: Map<Name, Run>) {
 pub fn Machine.accept(edit self, benchmark: Name, reason: Reason) {
   claim @name == old @name
   claim every other, was in old @benchmarks { other == benchmark or @benchmarks.get(other) == was }
+  claim succeeds == ((old @benchmarks).get(benchmark) is some(was) and was.slowdown() is not none)
+  claim if succeeds {
+    (old @benchmarks).get(benchmark) is some(was)
+      and @benchmarks.get(benchmark) is some(now)
+      and now.builds == was.builds
+      and now.references.last() is some(added)
+      and added.level == was.slowdown()?.level
+      and added.cause is :accepted(acceptance)
+      and acceptance.reason == reason
+  }
 
   edit history = @benchmarks.get(benchmark) else fail Problem.unknown(benchmark)
   history.accept(reason) catch _ { fail Problem.not_slower(benchmark) }
+}
+
+spec fn has_run(history: Series, build: Name, timings: Run) -> Bool {
+  history.builds.any(each => each.name == build and series.runs_of(each).has(timings))
 }
 
 spec fn is_no_slower(now: Series, was: Series) -> Bool {

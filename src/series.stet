@@ -107,16 +107,35 @@ pub fn Series.finding(self) -> Finding? {
       and @recent_builds().count(build => has_two_slow(build, reference.level)) >= 3
   }
 
+  // Three slow builds in a row, or eight that are less slow, are always reported. They raise an
+  // alarm if they're that slow by the ceilings too.
+  claim if @has_lasting_slowdown(@level(), @noise) { result is some(:likely_slower | :slower) }
+  claim if @has_lasting_slowdown(@level_ceiling(), max(@noise, @noise_ceiling)) {
+    result is some(:slower)
+  }
+
   yardsticks = try @yardsticks()
   voters = @voters()
   proof votes_are_backed(@recent_builds(), voters, yardsticks.usual.reference)
-  yardsticks.judge(voters, @builds[@builds.size - 1].median())
+  latest = @builds[@builds.size - 1].median()
+  prove if not voters.is_empty() { latest == voters[voters.size - 1] } by {
+    median_is_unique(@builds[@builds.size - 1], latest, voters[voters.size - 1])
+  }
+
+  proof slow_builds_vote(@recent_builds(), voters, yardsticks.usual)
+  proof slow_builds_vote(@recent_builds(), voters, yardsticks.lenient)
+  yardsticks.judge(voters, latest)
 }
 
 // Returns none unless a slowdown is confirmed or likely.
 pub fn Series.slowdown(self) -> Slowdown? {
   claim (result is not none) == (@finding() is some(:likely_slower | :slower))
   claim if result is some(slowdown) { slowdown.level > @references[@references.size - 1].level }
+
+  // Its level is the median of the slow builds among the last five since the reference was set.
+  claim if result is some(slowdown) {
+    judge.is_slow_level(slowdown.level, medians(@voting_builds()), @level(), @noise)
+  }
 
   if not (try @finding()).is_slowdown() { return none }
   yardstick = try @yardstick()
@@ -188,6 +207,15 @@ pub fn Series.record(edit self, build_name: Name, timings: Run) {
   claim every at, build in old @builds {
     @builds[at].name == build.name and (build.name == build_name or @builds[at] == build)
   }
+
+  // The build has the run afterwards, and otherwise just the runs that it had.
+  claim @builds.any(build => build.name == build_name and runs_of(build).has(timings))
+  claim every at, build in old @builds {
+    @builds[at] == build
+      or (not runs_of(build).has(timings) and runs_of(@builds[at]) == runs_of(build) + [timings])
+  }
+
+  claim every build in @builds[old @builds.size..] { runs_of(build) == [timings] }
 
   if @builds.find_where(build => build.name == build_name) is some(at) {
     edit build = @builds[at]
@@ -283,12 +311,37 @@ pub fn Series.accept(edit self, reason: Reason) {
       and @references == old @references + [added]
       and added.cause is :accepted(acceptance)
       and acceptance.reason == reason
+      and acceptance.slowdown == (old self).slowdown()
+      and added.level == acceptance.slowdown.level
+      and added.builds_seen == @builds.size
+      and added.ceiling is none
   }
 
   slowdown = @slowdown() else fail NoSlowdown {}
   level = slowdown.level
   cause = Cause.accepted(Acceptance { reason, slowdown })
   @references.push(Reference { level, builds_seen: @builds.size, cause })
+}
+
+spec fn Series.level(self) -> Int { @references.last()?.level else 0 }
+
+spec fn Series.level_ceiling(self) -> Int { max(@level(), @references.last()?.ceiling else 0) }
+
+spec fn Series.has_lasting_slowdown(self, level: Int, deviation: Int) -> Bool {
+  ends_slow(@recent_builds(), 3, level, 3 * deviation)
+    or ends_slow(@recent_builds(), 8, level, 2 * deviation)
+}
+
+// In each of the last `count` builds, most timings are slower by over 2% and over `millionths`.
+spec fn ends_slow(builds: [Build], count: Int, level: Int, millionths: Int) -> Bool {
+  0 <= count <= builds.size and every at in builds.size - count..builds.size {
+    is_mostly_slow(builds[at], level, millionths)
+  }
+}
+
+spec fn is_mostly_slow(build: Build, level: Int, millionths: Int) -> Bool {
+  timings = all_timings(build)
+  2 * timings.count(time => judge.is_slower(time, level, millionths)) > timings.size
 }
 
 // The last ten builds, leaving out any that were there when the reference was set.
@@ -308,6 +361,8 @@ spec fn has_two_slow(build: Build, reference: Int) -> Bool {
 spec fn has_two_as_fast(build: Build, reference: Int) -> Bool {
   all_timings(build).count(time => time <= reference) >= 2
 }
+
+pub spec fn runs_of(build: Build) -> [Run] { [build.first_run] + build.reruns }
 
 spec fn all_timings(build: Build) -> [Timing] {
   build.first_run + build.reruns.flat_map(rerun => rerun)
@@ -333,6 +388,51 @@ proof fn votes_are_backed(builds: [Build], times: [Timing], level: Int) {
 
   if times.size > 0 {
     votes_are_backed(builds[..builds.size - 1], times[..times.size - 1], level)
+  }
+}
+
+proof fn median_is_unique(build: Build, one: Int, other: Int) {
+  require is_median(build, one), is_median(build, other)
+  claim one == other
+
+  counts_overlap(all_timings(build), time => time <= one, time => time >= other)
+  counts_overlap(all_timings(build), time => time <= other, time => time >= one)
+}
+
+proof fn slow_median(build: Build, median: Int, level: Int, millionths: Int) {
+  require is_median(build, median)
+  claim if is_mostly_slow(build, level, millionths) { judge.is_slower(median, level, millionths) }
+
+  counts_overlap(
+    all_timings(build),
+    time => time <= median,
+    time => judge.is_slower(time, level, millionths),
+  )
+}
+
+proof fn slow_builds_vote(builds: [Build], times: [Timing], yardstick: Yardstick) {
+  require are_medians(builds, times)
+
+  spec level = yardstick.reference
+  claim if ends_slow(builds, 3, level, 3 * yardstick.noise)
+      or ends_slow(builds, 8, level, 2 * yardstick.noise) {
+    yardstick.is_lasting(times)
+  }
+
+  prove every at, build in builds {
+    if is_mostly_slow(build, level, 3 * yardstick.noise) {
+      judge.is_slower(times[at], level, 3 * yardstick.noise)
+    }
+  } by {
+    slow_median(build, times[at], level, 3 * yardstick.noise)
+  }
+
+  prove every at, build in builds {
+    if is_mostly_slow(build, level, 2 * yardstick.noise) {
+      judge.is_slower(times[at], level, 2 * yardstick.noise)
+    }
+  } by {
+    slow_median(build, times[at], level, 2 * yardstick.noise)
   }
 }
 
