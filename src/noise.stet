@@ -3,6 +3,8 @@
 // The sums are on logarithms, so that a difference is a ratio, and in whole millionths, so that
 // proofs can follow them. Each estimate is a median, which a few stray timings, stray builds or
 // real steps hardly move.
+part proofs/noise
+
 import ./rank
 import ./run { Run }
 import ./timing { Timing }
@@ -27,45 +29,68 @@ const change_scale = 1_048_357
 // estimate would be with any one timing replaced by any other.
 pub data Learned { estimate: Noise, ceiling: Noise }
 
+// The logarithm of a Timing, in millionths.
+type Level = Int where 0 <= it <= 44 * million
+
 // What one build says about the noise.
 data Sample {
-  level: Int,  // The logarithm of its median.
-  low: Int,    // The lowest that one timing could take that level.
-  high: Int,   // And the highest.
-  error: Int,  // The standard error of its median.
-  tick: Int,   // The noise that its timer would explain.
+  level: Level,  // The logarithm of its median.
+  low: Level,    // The lowest that one timing could take that level.
+  high: Level,   // And the highest.
+  error: Int,    // The standard error of its median.
+  tick: Int,     // The noise that its timer would explain.
 }
 
 // Learns from the timings of consecutive builds, oldest first.
 pub fn learn(builds: [Run]) -> Learned {
   require builds.size >= 2
 
-  samples = builds.map(sample)
+  samples = samples_of(builds)
   Learned { estimate: estimate(samples), ceiling: ceiling(samples) }
 }
 
 fn estimate(samples: [Sample]) -> Noise {
   require samples.size >= 2
+  claim result == estimate_of(samples)
 
-  within = rank.middle(samples.map(each => each.error))
-  tick = rank.low_middle(samples.map(each => each.tick))
+  within = rank.middle(errors(samples))
+  tick = rank.low_middle(ticks(samples))
   combine(samples.size, between_builds(samples, none), within, tick)
 }
 
 fn ceiling(samples: [Sample]) -> Noise {
   require samples.size >= 2
-
-  var between = 0
-  for doubted in 0..samples.size { between = max(between, between_builds(samples, doubted)) }
+  claim result == ceiling_of(samples)
 
   // One timing can do anything to its own build's error and tick.
-  within = rank.middle(rank.one_raised(samples.map(each => each.error)))
-  tick = rank.low_middle(rank.one_raised(samples.map(each => each.tick)))
-  combine(samples.size, between, within, tick)
+  within = rank.highest_middle(errors(samples))
+  tick = rank.highest_low_middle(ticks(samples))
+  combine(samples.size, most_between_builds(samples), within, tick)
+}
+
+fn errors(samples: [Sample]) -> List<Int> { samples.map(each => each.error) }
+
+fn ticks(samples: [Sample]) -> List<Int> { samples.map(each => each.tick) }
+
+fn most_between_builds(samples: [Sample]) -> Int {
+  require samples.size >= 2
+  claim never panics
+  claim terminates
+  claim every doubted in 0..samples.size { between_builds(samples, doubted) <= result }
+
+  var most = 0
+  for doubted in 0..samples.size {
+    invariant every done in 0..doubted { between_builds(samples, done) <= most }
+
+    most = max(most, between_builds(samples, doubted))
+  }
+
+  most
 }
 
 fn combine(builds: Int, between: Int, within: Int, tick: Int) -> Noise {
   require builds >= 2
+  claim result == combined(builds, between, within, tick)
 
   // An estimate from few builds can be far too low, so it's widened until there are more.
   measured = max(between * change_scale / million, within)
@@ -78,11 +103,22 @@ fn combine(builds: Int, between: Int, within: Int, tick: Int) -> Noise {
 // If a build is doubted, this is the most that it could be wherever one timing took that build.
 fn between_builds(samples: [Sample], doubted: Int?) -> Int {
   require samples.size >= 2
+  claim never panics
+  claim terminates
 
-  count = samples.size - 1
-  lows = List.filled_by(count, at => low(samples, at + 1, doubted) - high(samples, at, doubted))
-  highs = List.filled_by(count, at => high(samples, at + 1, doubted) - low(samples, at, doubted))
-  spread(lows, highs)
+  spread(least_changes(samples, doubted), greatest_changes(samples, doubted))
+}
+
+fn least_changes(samples: [Sample], doubted: Int?) -> List<Int> {
+  require samples.size >= 2
+
+  List.filled_by(samples.size - 1, at => low(samples, at + 1, doubted) - high(samples, at, doubted))
+}
+
+fn greatest_changes(samples: [Sample], doubted: Int?) -> List<Int> {
+  require samples.size >= 2
+
+  List.filled_by(samples.size - 1, at => high(samples, at + 1, doubted) - low(samples, at, doubted))
 }
 
 fn low(samples: [Sample], at: Int, doubted: Int?) -> Int {
@@ -96,16 +132,39 @@ fn high(samples: [Sample], at: Int, doubted: Int?) -> Int {
 // Returns the most that the median absolute deviation could be, of changes within these limits.
 fn spread(lows: [Int], highs: [Int]) -> Int {
   require lows.size == highs.size > 0
-
-  (low_center, high_center) = (rank.middle(lows), rank.middle(highs))
-  deviations = List.filled_by(lows.size, at => max(highs[at] - low_center, high_center - lows[at]))
+  proved require are_changes(lows), are_changes(highs)
+  claim never panics
+  claim terminates
 
   // One stray build spoils two changes, so of just four, only the closer two can be trusted.
-  if lows.size <= 4 { rank.low_middle(deviations) } else { rank.middle(deviations) }
+  distances = deviations(lows, highs)
+  if lows.size <= 4 { rank.low_middle(distances) } else { rank.middle(distances) }
+}
+
+spec fn are_changes(changes: [Int]) -> Bool {
+  every change in changes { -44 * million <= change <= 44 * million }
+}
+
+// Returns the furthest that each change could be from the middle one.
+fn deviations(lows: [Int], highs: [Int]) -> List<Int> {
+  require lows.size == highs.size > 0
+
+  (low_center, high_center) = (rank.middle(lows), rank.middle(highs))
+  List.filled_by(lows.size, at => max(highs[at] - low_center, high_center - lows[at]))
+}
+
+fn samples_of(builds: [Run]) -> List<Sample> {
+  claim result.size == builds.size
+  claim every at in 0..builds.size { sample(builds[at]) == result[at] }
+
+  builds.map(sample)
 }
 
 fn sample(timings: Run) -> Sample {
-  levels: List<Int> = timings.map(level_of)
+  claim never panics
+  claim terminates
+
+  levels = levels_of(timings)
   center = (levels.size - 1) / 2
   Sample {
     level: rank.nth(levels, center),
@@ -117,11 +176,11 @@ fn sample(timings: Run) -> Sample {
 }
 
 fn standard_error(levels: [Int]) -> Int {
-  require levels.size > 0
+  require levels.size > 0, levels.all(level => 0 <= level <= 44 * million)
 
   center = rank.middle(levels)
   deviation = normal_scale * F64(rank.middle(levels.map(level => (level - center).abs())))
-  (1.2533 * deviation / F64(levels.size).sqrt()).round().to_int() else panic("it's in range")
+  (1.2533 * deviation / F64(levels.size).sqrt()).round().to_int_clamped(0, 1000 * million)
 }
 
 // With a coarse timer most medians tie, so the other estimates are 0, though a median can still
@@ -133,15 +192,22 @@ fn tick_noise(timings: Run) -> Int {
   if timings.min() == timings.max() { return 0 }
 
   var tick = 0
-  for each in timings { tick = tick.gcd(each) }
+  for at, each in timings {
+    invariant if at == 0 { tick == 0 } else { tick >= 1 }
+    invariant every done in timings[..at] { tick <= done }
+
+    tick = tick.gcd(each)
+  }
 
   // A flip is measured from its faster side.
   fastest = timings.min() else panic("a run has timings")
   Int(i128(tick) * 550_000 / max(run.median(timings) - tick, fastest))
 }
 
-fn level_of(time: Timing) -> Int {
-  (logarithm(time) * F64(million)).round().to_int(0, 44 * million) else panic("it's under 44")
+fn levels_of(timings: Run) -> List<Int> { timings.map(time => Int(level_of(time))) }
+
+fn level_of(time: Timing) -> Level {
+  (logarithm(time) * F64(million)).round().to_int_clamped(0, 44 * million)
 }
 
 pub fn logarithm(time: Timing) -> F64 { F64(time).ln() }

@@ -6,6 +6,7 @@ const max_counted = 40
 // Returns the value that a sort would put at this position.
 pub fn nth(values: [Int], position: Int) -> Int {
   require 0 <= position < values.size
+  claim is_nth(values, position, result)
 
   if values.size <= max_counted {
     nth_by_counting(values, position)
@@ -18,14 +19,19 @@ pub fn nth(values: [Int], position: Int) -> Int {
 // hundred medians, and this needs no copy for them.
 fn nth_by_counting(values: [Int], position: Int) -> Int {
   require 0 <= position < values.size
+  claim is_nth(values, position, result)
 
   var found = Int.min_value(), limit = Int.max_value()
-  for value in values {
+  for at, value in values {
+    invariant values.count(each => each < found) <= position < values.count(each => each <= limit)
+    invariant every done in values[..at] { done <= found or done > limit }
+
     if found < value <= limit {
       if values.count(each => each < value) <= position { found = value } else { limit = value - 1 }
     }
   }
 
+  prove values.count(each => each <= limit) <= values.count(each => each <= found)
   found
 }
 
@@ -39,25 +45,96 @@ pub fn low_middle(values: [Int]) -> Int {
 // Returns the middle value, or the mean of the middle two.
 pub fn middle(values: [Int]) -> Int {
   require values.size > 0
+  claim values.any(each => each <= result) and values.any(each => each >= result)
 
   lower = low_middle(values)
-  if values.size % 2 == 1 { lower } else { (lower + nth(values, values.size / 2)) / 2 }
+  if values.size % 2 == 1 { lower } else { Int((i128(lower) + nth(values, values.size / 2)) / 2) }
 }
 
-// Returns the values in order, with the least replaced by another of the greatest. No change to one
-// value could raise any rank but the last by more.
-pub fn one_raised(values: [Int]) -> List<Int> {
-  require values.size > 0
+// The most that `low_middle` could be if any one of three or more values were replaced.
+pub fn highest_low_middle(values: [Int]) -> Int {
+  require values.size >= 2
 
-  ordered = values.sorted()
-  List.filled_by(values.size, at => ordered[min(at + 1, values.size - 1)])
+  nth(values, (values.size - 1) / 2 + 1)
+}
+
+// The same for `middle`.
+pub fn highest_middle(values: [Int]) -> Int {
+  require values.size >= 2
+
+  upper = nth(values, min(values.size / 2 + 1, values.size - 1))
+  Int((i128(highest_low_middle(values)) + upper) / 2)
+}
+
+pub spec fn is_nth(values: [Int], position: Int, value: Int) -> Bool {
+  values.count(each => each < value) <= position < values.count(each => each <= value)
+}
+
+// Each value is at most the other list's, except perhaps at `stray`.
+pub spec fn is_below(values: [Int], others: [Int], stray: Int) -> Bool {
+  values.size == others.size
+    and every at in 0..values.size { at == stray or values[at] <= others[at] }
+}
+
+// Raising values doesn't lower any rank, and one exception only costs one place.
+pub proof fn ranks_keep_order(
+  values: [Int],
+  others: [Int],
+  stray: Int,
+  position: Int,
+  other_position: Int,
+  value: Int,
+  other: Int,
+) {
+  require is_below(values, others, stray)
+  require is_nth(values, position, value), is_nth(others, other_position, other)
+  require other_position >= position + Int(0 <= stray < values.size)
+  claim value <= other
+
+  counts_keep_order(values, others, stray, other)
+  prove if value > other {
+    values.count(each => each <= other) <= values.count(each => each < value)
+  }
+}
+
+proof fn counts_keep_order(values: [Int], others: [Int], stray: Int, limit: Int) {
+  require is_below(values, others, stray)
+  claim values.count(each => each <= limit) + Int(0 <= stray < values.size)
+    >= others.count(each => each <= limit)
+
+  if values.size > 0 {
+    counts_keep_order(values[..values.size - 1], others[..others.size - 1], stray, limit)
+  }
+}
+
+pub proof fn middles_keep_order(values: [Int], others: [Int]) {
+  require values.size > 0, is_below(values, others, -1)
+  claim low_middle(values) <= low_middle(others)
+  claim middle(values) <= middle(others)
+
+  spec low = (values.size - 1) / 2
+  spec high = values.size / 2
+  ranks_keep_order(values, others, -1, low, low, nth(values, low), nth(others, low))
+  ranks_keep_order(values, others, -1, high, high, nth(values, high), nth(others, high))
+}
+
+pub proof fn highest_middles_cover_a_stray(values: [Int], others: [Int], stray: Int) {
+  require values.size >= 3, is_below(values, others, stray)
+  claim low_middle(values) <= highest_low_middle(others)
+  claim middle(values) <= highest_middle(others)
+
+  spec low = (values.size - 1) / 2
+  spec high = values.size / 2
+  ranks_keep_order(values, others, stray, low, low + 1, nth(values, low), nth(others, low + 1))
+  ranks_keep_order(values, others, stray, high, high + 1, nth(values, high), nth(others, high + 1))
 }
 
 expect nth([30, -10, 20], 1) == 20
 expect low_middle([40, 10, 30, 20]) == 20
 expect middle([40, 10, 30, 20]) == 25
 expect middle([9000, 10, 20]) == 20
-expect one_raised([40, 10, 30, 20]) == [20, 30, 40, 40]
+expect highest_low_middle([40, 10, 30, 20]) == 30
+expect highest_middle([40, 10, 30, 20]) == 35
 
 test "each rank is where a sort would put it" (values: List<Int>, copies: u8) {
   repeated = List.filled(1 + copies % 8, values).flat_map(each => each)

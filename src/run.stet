@@ -6,6 +6,12 @@ pub const min_timings = 3
 
 pub type Run = List<Timing> where it.size >= min_timings
 
+// The runs are the same, except perhaps for one timing.
+pub spec fn differ_by_one(timings: [Timing], others: [Timing], stray: Int) -> Bool {
+  timings.size == others.size
+    and every at in 0..timings.size { at == stray or timings[at] == others[at] }
+}
+
 // Returns the middle timing, or the faster of the middle two, since disturbances mostly add time.
 pub fn median(timings: [Timing]) -> Timing {
   require timings.size > 0

@@ -1,0 +1,142 @@
+// Proves that the ceiling covers any one stray timing.
+part of noise
+
+// `others` are the same builds, except for one timing in the build at `stray`.
+pub proof fn ceiling_covers_a_stray(builds: [Run], others: [Run], stray: Int, timing: Int) {
+  require builds.size == others.size >= 3
+  require every at in 0..builds.size {
+    if at == stray {
+      run.differ_by_one(builds[at], others[at], timing)
+    } else {
+      builds[at] == others[at]
+    }
+  }
+
+  claim if learn(builds) returns learned and learn(others) returns other {
+    learned.estimate <= other.ceiling
+  }
+
+  spec doubted = if 0 <= stray < builds.size { stray } else { 0 }
+  level_is_within_limits(builds[doubted], others[doubted], timing)
+  samples_are_covered(samples_of(builds), samples_of(others), doubted)
+}
+
+proof fn level_is_within_limits(timings: Run, others: Run, stray: Int) {
+  require run.differ_by_one(timings, others, stray)
+  claim sample(others).low <= sample(timings).level <= sample(others).high
+
+  spec levels = levels_of(timings)
+  spec other_levels = levels_of(others)
+  spec center = (timings.size - 1) / 2
+  rank.ranks_keep_order(
+    levels,
+    other_levels,
+    stray,
+    center,
+    center + 1,
+    sample(timings).level,
+    sample(others).high,
+  )
+  rank.ranks_keep_order(
+    other_levels,
+    levels,
+    stray,
+    center - 1,
+    center,
+    sample(others).low,
+    sample(timings).level,
+  )
+}
+
+spec fn is_covered(samples: [Sample], others: [Sample], stray: Int) -> Bool {
+  samples.size == others.size
+    and 0 <= stray < samples.size
+    and others[stray].low <= samples[stray].level <= others[stray].high
+    and every at in 0..samples.size { at == stray or samples[at] == others[at] }
+}
+
+// These three are `combine`, `estimate` and `ceiling` without the limits of code's numbers.
+spec fn combined(builds: Int, between: Int, within: Int, tick: Int) -> Int {
+  measured = max(between * change_scale / million, within)
+  max(measured + 6 * measured / max(builds - 1, 1), tick)
+}
+
+spec fn estimate_of(samples: [Sample]) -> Int {
+  require 2 <= samples.size <= Size.max_items()
+
+  combined(
+    samples.size,
+    between_builds(samples, none),
+    rank.middle(errors(samples)),
+    rank.low_middle(ticks(samples)),
+  )
+}
+
+spec fn ceiling_of(samples: [Sample]) -> Int {
+  require 2 <= samples.size <= Size.max_items()
+
+  combined(
+    samples.size,
+    most_between_builds(samples),
+    rank.highest_middle(errors(samples)),
+    rank.highest_low_middle(ticks(samples)),
+  )
+}
+
+proof fn samples_are_covered(samples: [Sample], others: [Sample], stray: Int) {
+  require 3 <= samples.size <= Size.max_items(), is_covered(samples, others, stray)
+  claim estimate_of(samples) <= ceiling_of(others)
+
+  changes_are_covered(samples, others, stray)
+  prove between_builds(samples, none) <= between_builds(others, stray)
+  prove between_builds(others, stray) <= most_between_builds(others)
+  rank.highest_middles_cover_a_stray(errors(samples), errors(others), stray)
+  rank.highest_middles_cover_a_stray(ticks(samples), ticks(others), stray)
+  combined_keeps_order(
+    samples.size,
+    between_builds(samples, none),
+    rank.middle(errors(samples)),
+    rank.low_middle(ticks(samples)),
+    most_between_builds(others),
+    rank.highest_middle(errors(others)),
+    rank.highest_low_middle(ticks(others)),
+  )
+}
+
+proof fn combined_keeps_order(
+  builds: Int,
+  between: Int,
+  within: Int,
+  tick: Int,
+  other_between: Int,
+  other_within: Int,
+  other_tick: Int,
+) {
+  require builds >= 2, between <= other_between, within <= other_within, tick <= other_tick
+  claim combined(builds, between, within, tick)
+    <= combined(builds, other_between, other_within, other_tick)
+}
+
+proof fn changes_are_covered(samples: [Sample], others: [Sample], stray: Int) {
+  require samples.size >= 3, is_covered(samples, others, stray)
+  claim between_builds(samples, none) <= between_builds(others, stray)
+
+  spread_keeps_order(
+    least_changes(samples, none),
+    greatest_changes(samples, none),
+    least_changes(others, stray),
+    greatest_changes(others, stray),
+  )
+}
+
+// Wider limits don't give a smaller spread.
+proof fn spread_keeps_order(lows: [Int], highs: [Int], wide_lows: [Int], wide_highs: [Int]) {
+  require lows.size == highs.size > 0
+  require rank.is_below(wide_lows, lows, -1), rank.is_below(highs, wide_highs, -1)
+  require are_changes(lows), are_changes(highs), are_changes(wide_lows), are_changes(wide_highs)
+  claim spread(lows, highs) <= spread(wide_lows, wide_highs)
+
+  rank.middles_keep_order(wide_lows, lows)
+  rank.middles_keep_order(highs, wide_highs)
+  rank.middles_keep_order(deviations(lows, highs), deviations(wide_lows, wide_highs))
+}
