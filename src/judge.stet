@@ -165,6 +165,42 @@ pub spec fn is_faster(median: Int, reference: Int, noise: Int) -> Bool {
   100 * reference > 102 * median and 1_000_000 * reference > (1_000_000 + 2 * noise) * median
 }
 
+// Faster builds and a more lenient yardstick don't end the calm.
+pub proof fn calm_stays_calm(
+  strict: Yardstick,
+  lenient: Yardstick,
+  voters: [Timing],
+  faster: [Timing],
+  latest: Timing,
+  faster_latest: Timing,
+) {
+  require lenient.covers(strict), faster_latest <= latest
+  require faster.size == voters.size, every at in 0..voters.size { faster[at] <= voters[at] }
+  claim if strict.judge(voters, latest).is_calm() { lenient.judge(faster, faster_latest).is_calm() }
+
+  slower_for_both(lenient, strict)
+  votes_keep_order(strict, lenient, voters.last_items(4), faster.last_items(4), :sharp)
+  votes_keep_order(strict, lenient, voters.last_items(10), faster.last_items(10), :sustained)
+}
+
+proof fn votes_keep_order(
+  strict: Yardstick,
+  lenient: Yardstick,
+  voters: [Timing],
+  faster: [Timing],
+  rule: Rule,
+) {
+  require lenient.covers(strict)
+  require faster.size == voters.size, every at in 0..voters.size { faster[at] <= voters[at] }
+  claim faster.count(median => lenient.is_slow(median, rule))
+    <= voters.count(median => strict.is_slow(median, rule))
+
+  slower_for_both(lenient, strict)
+  if voters.size > 0 {
+    votes_keep_order(strict, lenient, voters[..voters.size - 1], faster[..faster.size - 1], rule)
+  }
+}
+
 // Whatever one build measures, it can't make the difference between calm and an alarm.
 pub proof fn one_build_cannot_decide(
   yardstick: Yardstick,

@@ -97,7 +97,7 @@ pub proof fn ranks_keep_order(
   }
 }
 
-proof fn counts_keep_order(values: [Int], others: [Int], stray: Int, limit: Int) {
+pub proof fn counts_keep_order(values: [Int], others: [Int], stray: Int, limit: Int) {
   require is_below(values, others, stray)
   claim values.count(each => each <= limit) + Int(0 <= stray < values.size)
     >= others.count(each => each <= limit)

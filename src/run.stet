@@ -1,4 +1,5 @@
 // Runs, which are the repeated timings of one benchmark.
+import ./rank
 import ./timing { Timing }
 
 // With fewer timings than this, a stray one could be the median.
@@ -25,10 +26,18 @@ pub fn median(timings: [Timing]) -> Timing {
 }
 
 // The lowest that the median could be if any one timing were replaced.
-pub fn lowest_median(timings: Run) -> Timing { timings.sorted()[(timings.size - 1) / 2 - 1] }
+pub fn lowest_median(timings: Run) -> Timing {
+  claim rank.is_nth(timings, (timings.size - 1) / 2 - 1, result)
+
+  timings.sorted()[(timings.size - 1) / 2 - 1]
+}
 
 // And the highest.
-pub fn highest_median(timings: Run) -> Timing { timings.sorted()[(timings.size - 1) / 2 + 1] }
+pub fn highest_median(timings: Run) -> Timing {
+  claim rank.is_nth(timings, (timings.size - 1) / 2 + 1, result)
+
+  timings.sorted()[(timings.size - 1) / 2 + 1]
+}
 
 expect (lowest_median([40, 10, 30, 20]), highest_median([40, 10, 30, 20])) == (10, 30)
 expect median([30, 10, 20]) == 20

@@ -1,10 +1,13 @@
 // The history of one benchmark on one machine.
+part proofs/strays
+
 import json { Json }
 import unicode
 import ./judge { Finding, Yardstick, Yardsticks, reference_builds }
 import ./name { Name }
 import ./noise { Learned, Noise }
 import ./onset { Shape }
+import ./rank
 import ./run { Run }
 import ./timing { Timing }
 
@@ -17,6 +20,18 @@ pub fn Build.median(self) -> Timing {
   claim is_median(self, result)
 
   run.median(@timings())
+}
+
+fn Build.lowest_median(self) -> Timing {
+  claim is_beside_median(self, -1, result)
+
+  run.lowest_median(@timings())
+}
+
+fn Build.highest_median(self) -> Timing {
+  claim is_beside_median(self, 1, result)
+
+  run.highest_median(@timings())
 }
 
 // A slowdown, and the range of builds that it came from.
@@ -174,7 +189,14 @@ fn medians(builds: [Build]) -> List<Timing> {
 }
 
 fn learn_noise(builds: [Build]) -> Learned {
-  noise.learn(builds.last_items(noise.max_builds).map(build => build.timings()))
+  noise.learn(timings_of(builds.last_items(noise.max_builds)))
+}
+
+fn timings_of(builds: [Build]) -> List<Run> {
+  claim result.size == builds.size
+  claim every at, build in builds { result[at] == all_timings(build) }
+
+  builds.map(build => build.timings())
 }
 
 // Adds a run to the build of this name, which becomes the latest if it's new.
@@ -199,6 +221,14 @@ pub fn Series.record(edit self, build_name: Name, timings: Run) {
       and every build in @builds.last_items(5) { has_two_fast(build, was.level) }
   }
 
+  // It's lowered exactly when their medians are over two deviations faster too, by the ceiling.
+  claim if old @references.last() is some(was) {
+    (@references.size > old @references.size)
+      == (was.builds_seen + 5 <= @builds.size
+        and medians(@builds.last_items(5))
+          .all(median => judge.is_faster(median, was.level, max(@noise, @noise_ceiling))))
+  }
+
   // A build that's known already gets no second place, and a new one gets just one.
   claim @builds.size
     == old @builds.size + if (old @builds).any(build => build.name == build_name) { 0 } else { 1 }
@@ -216,6 +246,22 @@ pub fn Series.record(edit self, build_name: Name, timings: Run) {
   }
 
   claim every build in @builds[old @builds.size..] { runs_of(build) == [timings] }
+
+  // Only a new build changes the noise, which doesn't rise while there's any sign of a slowdown.
+  claim if (old self).finding() is some(finding) and not finding.is_calm() { @noise <= old @noise }
+  claim if @builds.size == old @builds.size or @builds.size < reference_builds {
+    @noise == old @noise and @noise_ceiling == old @noise_ceiling
+  } else if @builds.size == reference_builds {
+    @has_noise(learn_noise(@builds))
+  } else {
+    @has_noise((old self).next_noise())
+  }
+
+  // A new reference is the median of the last five builds.
+  claim every reference in @references[old @references.size..] {
+    reference.level == run.median(medians(@builds.last_items(5)))
+      and reference.ceiling == highest_level(@builds.last_items(5))
+  }
 
   if @builds.find_where(build => build.name == build_name) is some(at) {
     edit build = @builds[at]
@@ -262,19 +308,27 @@ fn Series.next_noise(self) -> Learned {
 fn Series.is_calm_at_best(self, yardstick: Yardstick) -> Bool {
   require not @references.is_empty()
 
-  voters = @voting_builds().map(build => run.lowest_median(build.timings()))
-  yardstick.judge(voters, run.lowest_median(@builds[@builds.size - 1].timings())).is_calm()
+  latest = @builds[@builds.size - 1].lowest_median()
+  yardstick.judge(lowest_medians(@voting_builds()), latest).is_calm()
+}
+
+fn lowest_medians(builds: [Build]) -> List<Timing> {
+  claim result.size == builds.size
+  claim every at, build in builds { is_beside_median(build, -1, result[at]) }
+
+  builds.map(build => build.lowest_median())
 }
 
 fn Series.tighten(edit self) {
   yardsticks = @yardsticks() else return
-  voters = @voters()
-  if not yardsticks.is_improved(voters) { return }
+  if @voting_builds().size < reference_builds { return }
 
-  prove every at, build in @builds.last_items(5) {
-    has_two_fast(build, yardsticks.usual.reference)
-  } by {
-    fast_median_is_backed(build, voters[voters.size - 5 + at], yardsticks.usual.reference)
+  basis = @builds.last_items(reference_builds)
+  times = medians(basis)
+  if not yardsticks.is_improved(times) { return }
+
+  prove every at, build in basis { has_two_fast(build, yardsticks.usual.reference) } by {
+    fast_median_is_backed(build, times[at], yardsticks.usual.reference)
   }
 
   @references.push(reference_from(@builds, :improved))
@@ -285,20 +339,49 @@ fn reference_from(builds: [Build], take cause: Cause) -> Reference {
   require builds.size >= reference_builds
   claim result.builds_seen == builds.size and result.cause == old cause
   claim result.level == run.median(medians(builds.last_items(5)))
+  claim result.ceiling == highest_level(builds.last_items(5))
   claim builds.last_items(5).count(build => has_two_as_fast(build, result.level)) >= 3
 
   basis = builds.last_items(reference_builds)
   times = medians(basis)
   level = run.median(times)
-  var ceiling = level
-  for doubted, build in basis {
-    var raised = copy times
-    raised[doubted] = run.highest_median(build.timings())
-    ceiling = max(ceiling, run.median(raised))
+  proof votes_are_backed(basis, times, level)
+  Reference { level, builds_seen: builds.size, cause, ceiling: highest_level(basis) }
+}
+
+// The most that the median of these five builds could be if any one timing were replaced.
+fn highest_level(basis: [Build]) -> Timing {
+  require basis.size == reference_builds
+
+  times = medians(basis)
+  highest_with_one_raised(times, highest_medians(basis))
+}
+
+fn highest_medians(builds: [Build]) -> List<Timing> {
+  claim result.size == builds.size
+  claim every at, build in builds { is_beside_median(build, 1, result[at]) }
+
+  builds.map(build => build.highest_median())
+}
+
+fn highest_with_one_raised(times: [Timing], raised: [Timing]) -> Timing {
+  require times.size == raised.size == reference_builds
+  claim every at in 0..times.size {
+    times.with_item_at(at, raised[at]).count(time => time <= result) >= 3
   }
 
-  proof votes_are_backed(basis, times, level)
-  Reference { level, builds_seen: builds.size, cause, ceiling }
+  var highest: Timing = 1
+  for doubted in 0..times.size {
+    invariant every at in 0..doubted {
+      times.with_item_at(at, raised[at]).count(time => time <= highest) >= 3
+    }
+
+    var changed = copy times
+    changed[doubted] = raised[doubted]
+    highest = max(highest, run.median(changed))
+  }
+
+  highest
 }
 
 // Makes the present slowdown's level the reference.
@@ -321,6 +404,10 @@ pub fn Series.accept(edit self, reason: Reason) {
   level = slowdown.level
   cause = Cause.accepted(Acceptance { reason, slowdown })
   @references.push(Reference { level, builds_seen: @builds.size, cause })
+}
+
+spec fn Series.has_noise(self, learned: Learned) -> Bool {
+  @noise == learned.estimate and @noise_ceiling == learned.ceiling
 }
 
 spec fn Series.level(self) -> Int { @references.last()?.level else 0 }
@@ -374,6 +461,11 @@ spec fn is_median(build: Build, median: Int) -> Bool {
   timings.size >= 3
     and 2 * timings.count(time => time <= median) >= timings.size
     and 2 * timings.count(time => time >= median) > timings.size
+}
+
+// This timing comes `offset` places after the median.
+spec fn is_beside_median(build: Build, offset: Int, time: Int) -> Bool {
+  rank.is_nth(all_timings(build), (all_timings(build).size - 1) / 2 + offset, time)
 }
 
 spec fn are_medians(builds: [Build], times: [Timing]) -> Bool {
