@@ -53,6 +53,9 @@ History is cli.Cli { machine as "-m --machine NAME" }
 
 const error_code: u8 = 2
 
+// A file is only ever written by an update, which is all or nothing.
+claim never uses files except [files.read, io.make_folders, io.update]
+
 fn record(folder: Path, file: Path?, options: Record) -> u8 {
   runs = input.parse(io.reader_or_stdin(file).read_all())
   saved = store.change(folder, options.machine, (edit found) => found.record(options.build, runs))

@@ -40,6 +40,17 @@ pub data Report { text: Text, outcome: Outcome }
 
 // A table of the chosen benchmarks, and then a line for each one that needs attention.
 pub fn standings(machine: Machine, is_chosen: fn(Name) -> Bool) -> Report {
+  // The exit code is 1 exactly when a chosen benchmark has an alarm, and isn't 0 for a likely one.
+  claim (result.outcome.exit_code == 1) == any benchmark, history in machine.benchmarks {
+    is_chosen(benchmark) and history.finding() is some(:slower)
+  }
+
+  claim every benchmark, history in machine.benchmarks {
+    if is_chosen(benchmark) and history.finding() is some(:likely_slower) {
+      result.outcome.exit_code != 0
+    }
+  }
+
   var rows: List<List<Text>> = [
     ["benchmark", "build", "median", "reference", "change", "noise", "verdict"],
   ]

@@ -44,6 +44,8 @@ pub fn change<E>(
   machine_name: MachineName,
   apply: readonly fn(edit Machine) fails E,
 ) -> Machine {
+  claim io.update.calls.size <= 1
+
   var changed = Machine.new(machine_name)
   io.make_folders(folder)
   io.update(file_of(folder, machine_name), contents => {
