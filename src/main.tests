@@ -220,6 +220,24 @@ test "a history that lists a build more than once is refused, and left alone" wi
   })
 }
 
+test "a history that was saved before there were ceilings keeps its alarm" with scenarios {
+  with_tool(() => {
+    builds = List.filled_by(8, at => {
+      time = if at < 5 { 1000 } else { 1200 }
+      `{"name":"b` + "{at + 1}" + `","first_run":` + "[{time},{time},{time}]}"
+    })
+
+    write_file(
+      ".creepwatch/ci.json",
+      `{"name":"ci","benchmarks":{"sort":{"builds":[`
+        + builds.join(",")
+        + `],"references":[{"level":1000,"builds_seen":5,"cause":"first"}],"noise":10000}}}`,
+    )
+    expect run_command("check").exit_code == 1
+    expect run_command("record -m ci -b b9", input: "sort 1.2ns 1.2ns 1.2ns").exit_code == 1
+  })
+}
+
 test "history lists each build once, and each reference with its reason" with scenarios {
   with_tool(() => {
     _ = record_builds(1, anchor + [120, 120, 120])

@@ -177,6 +177,24 @@ test "noise alone seldom raises an alarm in 100 builds" {
   expect first_alarms(each(0.005, 0.02, 0.1), _ => 1000.0).size <= 3
 }
 
+test "noise alone seldom names a slowdown, or leaves a doubt" {
+  deviation = each(0.005, 0.02, 0.1)
+  var rng = random.new(7), named = 0, doubts = 0
+  for _ in 0..100 {
+    var history = Series.new(), is_named = false
+    for _ in 0..100 {
+      add_run(edit history, noisy_run(edit rng, 1000.0, deviation))
+      finding = history.finding() else continue
+      if finding.is_slowdown() { is_named = true }
+      if not finding.is_calm() { doubts += 1 }
+    }
+
+    if is_named { named += 1 }
+  }
+
+  expect named <= 3 and doubts <= 200
+}
+
 test "a coarse timer seldom raises an alarm" {
   var rng = random.new(7), alarms = 0
   for _ in 0..100 {
