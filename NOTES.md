@@ -10,8 +10,14 @@ change.
 - **What order are builds in?** The order in which a benchmark first got timings for them on that
   machine. Names are never interpreted. An old build that is first measured late, as in a bisection,
   or a build of another branch, counts as the newest, so record those in another history folder.
-- **May a slowdown be accepted before it's confirmed?** No. One disturbed run would then set the
-  reference.
+- **May a slowdown be accepted before it's confirmed?** Only once it's named, as "slower?", which
+  takes three slow builds. Any earlier, one disturbed run would set the reference. "slower?" can last
+  for ever, when a slowdown is right at the limit, so accepting has to be able to end it.
+- **Can one timing be the last straw?** Any limit has some timing that tips it, so rules 2 and 3 are
+  read as a margin: a stray never turns calm into an alarm, and never confirms an improvement unless
+  four other builds show it. It can still be the fifth build's deciding vote, or move a new or
+  accepted level as far as the next build's median. If that improvement is then lost, or later builds
+  are slower than that accepted level, the alarm stands.
 - **What about a slowdown in a benchmark's first builds?** There's no reference to compare it with
   yet, so one that covers most of the first five builds becomes part of the first reference.
 
@@ -35,8 +41,12 @@ change.
   `.`, `_` and `-`, and doesn't begin with `.`.
 - Only builds after a reference was set can confirm a change from it. Measuring the builds that it
   was made from again doesn't move it.
-- The noise is relearned when a new build arrives, from the builds before it, and only while there's
-  no sign of a slowdown. It's widened while there are few builds, and for a coarse timer.
+- The noise is relearned when a new build arrives, from the builds before it. While there's any sign
+  of a slowdown it can only fall. It's widened while there are few builds, and for a coarse timer.
+- The noise's ceiling is relearned with it, unless there's an alarm, or a sign of a slowdown that
+  remains when each build is forgiven one timing. The ceilings aren't printed. An accepted level is
+  its own ceiling, and so is a noise or a reference that was saved before there were ceilings.
+- A history file that lists a build twice is refused by every command, until it's mended by hand.
 - A slowdown's level, which `accept` makes the reference, is the median of the slow builds among the
   last five. So it can lag a drift, and a drift that goes on raises a new alarm.
 - `accept` with several benchmarks accepts all of them or none.

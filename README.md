@@ -38,6 +38,7 @@ The history is in .creepwatch/MACHINE.json, or in the folder that `--data` names
 | 0 | learning, steady, faster? | There's no sign of a slowdown, or no reference yet. |
 | 1 | SLOWER | A slowdown is confirmed. |
 | 3 | unsure | Measure this build again, or the next one, as the output says. |
+| 3 | slower? | A slowdown is likely, but one timing could change that. Measure on, or accept it. |
 | 2 | | The command line, the input or the history has a mistake, or can't be read or written. |
 
 ## How it decides
@@ -45,37 +46,72 @@ The history is in .creepwatch/MACHINE.json, or in the folder that `--data` names
 - **The first reference** is the median of the first five builds.
 - **Noise** is a standard deviation, learned from the last 40 builds. A change of up to 2% is always
   ignored, but small changes add up against the reference.
-- **A slowdown** is confirmed when 3 of the last 4 builds are over three deviations slower than the
-  reference, or 8 of the last 10 are over two, and the latest is over two.
+- **The ceilings** are the most that the noise and the reference could be if any one timing were
+  different. Where no one timing could move them, they're the noise and the reference themselves.
+- **A slowdown** is named when 3 of the last 4 builds are over three deviations slower than the
+  reference, or 8 of the last 10 are over two, and the latest is over two. It's confirmed, as an
+  alarm, if that also holds by the ceilings.
 - **It's unsure** when one of those rules lacks a single build, when the latest build alone is over
   three deviations slower, or when a slowdown seems to have gone.
-- **An improvement** is confirmed when five builds in a row are over two deviations faster. Their
-  median becomes the reference.
+- **An improvement** is confirmed when five builds in a row are over two deviations faster, by the
+  noise's ceiling. Their median becomes the reference.
 - **A step** names one build, and **a drift** a range. The range is an estimate, and a step that's
   small beside the noise is reported as a short drift.
 
 ## What's proved
+The proofs are about a history in memory, and calls that return. Below, "slower" and "faster" always
+mean by over 2% as well.
+
+**The reference**
 - Recording never makes a reference slower. Every rise of a reference has an acceptance with its
   reason, and no command but `accept` calls the code that accepts.
-- An alarm takes three builds that each have two timings over 2% slower than the reference.
-- For a given reference and noise, no one build's median can make the difference between a calm
-  verdict (steady or faster?) and an alarm. That a stray timing can't do so by way of the noise is
-  only tested.
-- Recording only sets a reference that three builds have each matched or beaten with two timings.
-- Recording a build that a benchmark already has gives it no second place in that history.
-- If the last three medians since the reference was set are each slower by over 2% and over three
-  deviations, the judgment is an alarm. Passing it the right builds and noise is only tested.
+- Accepting a benchmark succeeds exactly when it has a slowdown to name. It sets the median of those
+  of the last five builds, since the reference was set, that are over two deviations slower. It
+  changes no build and no other benchmark.
+- A reference that recording sets is the median of the last five builds, and three of them have each
+  matched or beaten it with two timings. It's lowered exactly when all five came after the old one,
+  and are over two deviations faster, by the noise's ceiling.
+
+**Stray timings**
+- A slowdown takes three of the last ten builds, all since the reference was set, that each have two
+  slower timings.
+- Take two histories that differ in the value of one timing, in any build. If one is calm (steady or
+  faster?), the other has no alarm, whatever the stray did to the noise or to the reference's level.
+- If one of them lowers the reference, then four of the last five builds are over two deviations
+  faster than its old reference in the other too, by that one's own noise.
+- Those two proofs follow the histories from their first build, through each record. They stop at an
+  `accept`, or once one has an improvement that the other doesn't. So a stray can still be the
+  deciding vote beside four fast builds, and can shift a new level among the builds that it's made
+  from. NOTES.md has that as an open question.
+
+**Builds**
+- After a record, each benchmark in the input has its run under that build, and the other benchmarks
+  are unchanged. Within a benchmark, every earlier run is kept and nothing else is added.
+- A history that was loaded lists each build once, and recording keeps it so.
+
+**Lasting slowdowns**
+- If most timings in each of the last three builds are over three deviations slower, or in each of
+  the last eight over two, all since the reference was set, then a slowdown is named. It's an alarm
+  if they're that slow by the ceilings too. That the noise and the ceilings aren't too large is only
+  tested.
+- The noise doesn't rise while there's any sign of a slowdown.
+- A machine's report has the exit code 1 exactly when one of its benchmarks has an alarm, and never
+  0 when one is "slower?". Choosing the benchmarks and combining machines are only tested.
+
+**Saving**
+- A file is only ever written by the library's all-or-nothing update, once for each change.
 
 ## What's checked at run time
-A reason can't be blank. A history file is refused if it belongs to another machine, or if its
-reference rises without an acceptance.
+A reason can't be blank. A history file is refused if it belongs to another machine, if it lists a
+build of a benchmark more than once, or if its reference rises without an acceptance. The noise and
+the ceilings in a file are taken on trust.
 
 ## What's only tested
 - That machines don't affect each other. Each has its own file, and is judged by itself.
-- Learning the noise, the 8-of-10 rule, when an improvement is confirmed, the level that's accepted
-  and the range of builds. In seeded trials, noise alone raises an alarm in at most 3 of 100
-  histories of 100 builds.
-- Reading timings, the output and the exit codes.
+- That the noise is a good estimate and its ceiling is near it, the rules when some of the builds
+  aren't slow (3 of 4, and 8 of 10), and the range of builds. In seeded trials, noise alone names a
+  slowdown in at most 3 of 100 histories of 100 builds.
+- Reading timings, passing them and the history between the commands and the file, and the output.
 - That a save is all or nothing through kills, power cuts and failing disks, and that commands can
   run at the same time.
 - Size. A history of two million timings is 33 MB, and a record on it takes about 0.2 s and 170 MB.
