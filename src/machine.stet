@@ -38,7 +38,7 @@ pub fn Machine.record(edit self, build: Name, runs: Map<Name, Run>) {
 
   // No earlier run is lost, and no build gets a second place.
   claim every benchmark, was in old @benchmarks {
-    @benchmarks.get(benchmark) is some(now) and keeps_runs(now, was)
+    @benchmarks.get(benchmark) is some(now) and now.keeps_runs_of(was)
   }
 
   claim every benchmark, now in @benchmarks {
@@ -71,13 +71,6 @@ pub fn Machine.accept(edit self, benchmark: Name, reason: Reason) {
 
 spec fn has_run(history: Series, build: Name, timings: Run) -> Bool {
   history.builds.any(each => each.name == build and series.runs_of(each).has(timings))
-}
-
-spec fn keeps_runs(now: Series, was: Series) -> Bool {
-  was.builds.size <= now.builds.size <= was.builds.size + 1 and every at, build in was.builds {
-    now.builds[at].name == build.name
-      and series.runs_of(build).is_prefix_of(series.runs_of(now.builds[at]))
-  }
 }
 
 spec fn is_no_slower(now: Series, was: Series) -> Bool {

@@ -246,6 +246,7 @@ pub fn Series.record(edit self, build_name: Name, timings: Run) {
   }
 
   claim every build in @builds[old @builds.size..] { runs_of(build) == [timings] }
+  claim @keeps_runs_of(old self)
 
   // Only a new build changes the noise, which doesn't rise while there's any sign of a slowdown.
   claim if (old self).finding() is some(finding) and not finding.is_calm() { @noise <= old @noise }
@@ -447,6 +448,15 @@ spec fn has_two_slow(build: Build, reference: Int) -> Bool {
 
 spec fn has_two_as_fast(build: Build, reference: Int) -> Bool {
   all_timings(build).count(time => time <= reference) >= 2
+}
+
+// This has every run of `was`, under the same build, and at most one more build.
+pub spec fn Series.keeps_runs_of(self, was: Series) -> Bool {
+  opaque
+
+  was.builds.size <= @builds.size <= was.builds.size + 1 and every at, build in was.builds {
+    @builds[at].name == build.name and runs_of(build).is_prefix_of(runs_of(@builds[at]))
+  }
 }
 
 pub spec fn runs_of(build: Build) -> [Run] { [build.first_run] + build.reruns }
