@@ -111,7 +111,6 @@ pub fn Yardsticks.judge(self, voters: [Timing], latest: Timing) -> Finding {
     result is :slower
   }
 
-  proof if @lenient.covers(@usual) { slower_for_both(@lenient, @usual) }
   finding = @usual.judge(voters, latest)
   if finding is :slower and @lenient.judge(voters, latest) is not :slower { return :likely_slower }
 
@@ -152,14 +151,6 @@ pub spec fn Yardstick.covers(self, other: Yardstick) -> Bool {
   @reference >= other.reference and @noise >= other.noise
 }
 
-proof fn slower_for_both(lenient: Yardstick, strict: Yardstick) {
-  require lenient.covers(strict)
-  claim (1_000_000 + 2 * lenient.noise) * lenient.reference
-    >= (1_000_000 + 2 * strict.noise) * strict.reference
-  claim (1_000_000 + 3 * lenient.noise) * lenient.reference
-    >= (1_000_000 + 3 * strict.noise) * strict.reference
-}
-
 // The reference is over 2% and over two deviations slower than this median.
 pub spec fn is_faster(median: Int, reference: Int, noise: Int) -> Bool {
   100 * reference > 102 * median and 1_000_000 * reference > (1_000_000 + 2 * noise) * median
@@ -178,7 +169,6 @@ pub proof fn calm_stays_calm(
   require faster.size == voters.size, every at in 0..voters.size { faster[at] <= voters[at] }
   claim if strict.judge(voters, latest).is_calm() { lenient.judge(faster, faster_latest).is_calm() }
 
-  slower_for_both(lenient, strict)
   votes_keep_order(strict, lenient, voters.last_items(4), faster.last_items(4), :sharp)
   votes_keep_order(strict, lenient, voters.last_items(10), faster.last_items(10), :sustained)
 }
@@ -195,7 +185,6 @@ proof fn votes_keep_order(
   claim faster.count(median => lenient.is_slow(median, rule))
     <= voters.count(median => strict.is_slow(median, rule))
 
-  slower_for_both(lenient, strict)
   if voters.size > 0 {
     votes_keep_order(strict, lenient, voters[..voters.size - 1], faster[..faster.size - 1], rule)
   }

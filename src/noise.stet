@@ -79,11 +79,7 @@ fn most_between_builds(samples: [Sample]) -> Int {
   claim every doubted in 0..samples.size { between_builds(samples, doubted) <= result }
 
   var most = 0
-  for doubted in 0..samples.size {
-    invariant every done in 0..doubted { between_builds(samples, done) <= most }
-
-    most = max(most, between_builds(samples, doubted))
-  }
+  for doubted in 0..samples.size { most = max(most, between_builds(samples, doubted)) }
 
   most
 }

@@ -31,7 +31,6 @@ fn nth_by_counting(values: [Int], position: Int) -> Int {
     }
   }
 
-  prove values.count(each => each <= limit) <= values.count(each => each <= found)
   found
 }
 
@@ -92,9 +91,6 @@ pub proof fn ranks_keep_order(
   claim value <= other
 
   counts_keep_order(values, others, stray, other)
-  prove if value > other {
-    values.count(each => each <= other) <= values.count(each => each < value)
-  }
 }
 
 pub proof fn counts_keep_order(values: [Int], others: [Int], stray: Int, limit: Int) {

@@ -87,10 +87,6 @@ pub fn Series.repeated_build(self) -> Name? {
       seen.has(name) == @builds[..at].any(each => each.name == name)
     }
 
-    invariant every later in 0..at {
-      every earlier in 0..later { @builds[earlier].name != @builds[later].name }
-    }
-
     if not seen.add(build.name) { return build.name }
   }
 
@@ -498,18 +494,11 @@ proof fn median_is_unique(build: Build, one: Int, other: Int) {
   claim one == other
 
   counts_overlap(all_timings(build), time => time <= one, time => time >= other)
-  counts_overlap(all_timings(build), time => time <= other, time => time >= one)
 }
 
 proof fn slow_median(build: Build, median: Int, level: Int, millionths: Int) {
   require is_median(build, median)
   claim if is_mostly_slow(build, level, millionths) { judge.is_slower(median, level, millionths) }
-
-  counts_overlap(
-    all_timings(build),
-    time => time <= median,
-    time => judge.is_slower(time, level, millionths),
-  )
 }
 
 proof fn slow_builds_vote(builds: [Build], times: [Timing], yardstick: Yardstick) {
@@ -529,6 +518,7 @@ proof fn slow_builds_vote(builds: [Build], times: [Timing], yardstick: Yardstick
     slow_median(build, times[at], level, 3 * yardstick.noise)
   }
 
+  // The same holds for the sustained rule.
   prove every at, build in builds {
     if is_mostly_slow(build, level, 2 * yardstick.noise) {
       judge.is_slower(times[at], level, 2 * yardstick.noise)

@@ -88,7 +88,6 @@ proof fn samples_are_covered(samples: [Sample], others: [Sample], stray: Int) {
   claim estimate_of(samples) <= ceiling_of(others)
 
   changes_are_covered(samples, others, stray)
-  prove between_builds(samples, none) <= between_builds(others, stray)
   prove between_builds(others, stray) <= most_between_builds(others)
   rank.highest_middles_cover_a_stray(errors(samples), errors(others), stray)
   rank.highest_middles_cover_a_stray(ticks(samples), ticks(others), stray)

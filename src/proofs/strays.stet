@@ -48,7 +48,6 @@ proof fn medians_are_near(
   claim if offset == 1 { median <= time }
 
   spec center = (all_timings(build).size - 1) / 2
-  prove rank.is_nth(all_timings(build), center, median)
   if offset == -1 {
     rank.ranks_keep_order(
       all_timings(other),
@@ -202,7 +201,6 @@ fn new_reference_is_covered(builds: [Build], others: [Build], stray: Stray) {
     other_medians_agree(basis, other_basis, recent, times, other_times)
     all_medians_are_near(basis, other_basis, recent, times, 1, raised)
     rank.counts_keep_order(times, other_times.with_item_at(doubted, raised[doubted]), -1, ceiling)
-    prove times.count(time => time <= ceiling) >= 3
     counts_overlap(times, time => time <= ceiling, time => time >= level)
   }
 }
