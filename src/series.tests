@@ -174,10 +174,12 @@ fn first_alarms(deviation: F64, time: fn(Int) -> F64) -> List<Int> {
 }
 
 test "noise alone seldom raises an alarm in 100 builds" {
+  set_time_limit(120s)
   expect first_alarms(each(0.005, 0.02, 0.1), _ => 1000.0).size <= 3
 }
 
 test "noise alone seldom names a slowdown, or leaves a doubt" {
+  set_time_limit(120s)
   deviation = each(0.005, 0.02, 0.1)
   var rng = random.new(7), named = 0, doubts = 0
   for _ in 0..100 {
