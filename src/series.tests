@@ -117,6 +117,22 @@ test "a stray that ends the calm doesn't freeze the noise that an alarm is judge
   expect recorded(runs).finding() == :likely_slower
 }
 
+test "a stray isn't the deciding vote for an alarm" {
+  var history = anchored([1200, 1200]), disturbed = copy history
+  add_run(edit history, [1_000_000, 1_000_000, 1_030_000])
+  add_run(edit disturbed, [1_000_000, 9_000_000, 1_030_000])
+  expect history.finding() == :maybe_slower
+  expect disturbed.finding() == :likely_slower
+}
+
+test "a stray doesn't bring back the alarm for a slowdown that has gone" {
+  var history = anchored(List.filled(8, 1200) + [1000]), disturbed = copy history
+  add_run(edit history, [1_000_000, 1_000_000, 1_030_000])
+  add_run(edit disturbed, [1_000_000, 9_000_000, 1_030_000])
+  expect history.finding() == :maybe_fixed
+  expect disturbed.finding() == :likely_slower
+}
+
 test "a slowdown names its builds" {
   expect anchored([1000, 1200, 1200, 1200]).slowdown()
     == Slowdown { level: 1_200_000, shape: :step, first_build: "b7", last_build: "b7" }
