@@ -135,6 +135,17 @@ pub fn stray_raises_no_alarm(clean: Series, disturbed: Series, stray: Stray) -> 
   clean.finding() is not some(:steady | :maybe_faster) or disturbed.finding() is not some(:slower)
 }
 
+// Rule 2: if there's an alarm with the stray, a slowdown is named without it. The most that a stray
+// can do is to hide that the very latest build is the first good one after a slowdown.
+pub fn alarm_holds_without_a_stray(clean: Series, disturbed: Series, stray: Stray) {
+  proved require are_twins(clean, disturbed, stray), disturbed.covers(clean)
+  claim if disturbed.finding() is some(:slower) {
+    clean.finding() is some(:likely_slower | :slower)
+      or (clean.finding() is some(:maybe_fixed)
+        and is_mostly_slow(clean.builds[clean.builds.size - 2], clean.level(), 2 * clean.noise))
+  }
+}
+
 // Rule 3: if a record lowers the reference with the stray, then each of the last five builds but
 // the stray's own is faster by over 2%, and by over two deviations of the noise without the stray.
 pub fn stray_confirms_no_improvement(
