@@ -50,7 +50,7 @@ The history is in .creepwatch/MACHINE.json, or in the folder that `--data` names
   different. Where no one timing could move them, they're the noise and the reference themselves.
 - **A slowdown** is named when 3 of the last 4 builds are over three deviations slower than the
   reference, or 8 of the last 10 are over two, and the latest is over two. It's confirmed, as an
-  alarm, if that also holds by the ceilings.
+  alarm, if that also holds by the ceilings, and no one timing is the deciding vote.
 - **It's unsure** when one of those rules lacks a single build, when the latest build alone is over
   three deviations slower, or when a slowdown seems to have gone.
 - **An improvement** is confirmed when five builds in a row are over two deviations faster, by the
@@ -75,8 +75,10 @@ mean by over 2% as well.
 **Stray timings**
 - A slowdown takes three of the last ten builds, all since the reference was set, that each have two
   slower timings.
-- Take two histories that differ in the value of one timing, in any build. If one is calm (steady or
-  faster?), the other has no alarm, whatever the stray did to the noise or to the reference's level.
+- Take two histories that differ in the value of one timing, in any build. If one has an alarm, the
+  other names a slowdown too, whatever the stray did to the noise or to the reference's level. The
+  one exception is when the other's latest build is its first good one after a slowdown, so a stray
+  can hide a fix for one build.
 - If one of them lowers the reference, then four of the last five builds are over two deviations
   faster than its old reference in the other too, by that one's own noise.
 - Those two proofs follow the histories from their first build, through each record. They stop at an
@@ -92,8 +94,8 @@ mean by over 2% as well.
 **Lasting slowdowns**
 - If most timings in each of the last three builds are over three deviations slower, or in each of
   the last eight over two, all since the reference was set, then a slowdown is named. It's an alarm
-  if they're that slow by the ceilings too. That the noise and the ceilings aren't too large is only
-  tested.
+  if they're that slow by the ceilings too, and either the build before them is as well or each has
+  a slow timing to spare. That the noise and the ceilings aren't too large is only tested.
 - The noise doesn't rise while there's any sign of a slowdown.
 - A machine's report has the exit code 1 exactly when one of its benchmarks has an alarm, and never
   0 when one is "slower?". Choosing the benchmarks and combining machines are only tested.

@@ -74,6 +74,31 @@ pub fn Yardstick.judge(self, voters: [Timing], latest: Timing) -> Finding {
   if @is_fast(latest, :sharp) { :maybe_faster } else { :steady }
 }
 
+// True if there's still a slowdown whichever one build is forgiven a timing. `lowest` has the
+// lowest that one timing could take each voter.
+pub fn Yardstick.is_slow_despite_a_stray(self, voters: [Timing], lowest: [Timing]) -> Bool {
+  require voters.size == lowest.size
+  claim result
+    == every at in 0..voters.size { @shows_slowdown(voters.with_item_at(at, lowest[at])) }
+
+  for doubted in 0..voters.size {
+    invariant every at in 0..doubted { @shows_slowdown(voters.with_item_at(at, lowest[at])) }
+
+    var changed = copy voters
+    changed[doubted] = lowest[doubted]
+    if not @shows_slowdown(changed) { return false }
+  }
+
+  true
+}
+
+// A rule holds, and one of the last two builds is slow. To ask that of the latest would put off the
+// alarm for ever, if each build had one fast timing.
+pub fn Yardstick.shows_slowdown(self, voters: [Timing]) -> Bool {
+  min(@missing_votes(voters, :sharp), @missing_votes(voters, :sustained)) <= 0
+    and voters.last_items(2).any(median => @is_slow(median, :sustained))
+}
+
 // Returns the new reference, if the last builds confirm an improvement.
 pub fn Yardstick.improvement(self, voters: [Timing]) -> Timing? {
   claim if result is some(level) {
@@ -173,6 +198,22 @@ pub proof fn calm_stays_calm(
   votes_keep_order(strict, lenient, voters.last_items(10), faster.last_items(10), :sustained)
 }
 
+// Slower builds and a stricter yardstick don't end a slowdown.
+pub proof fn slowdown_stays(
+  strict: Yardstick,
+  lenient: Yardstick,
+  voters: [Timing],
+  faster: [Timing],
+) {
+  require lenient.covers(strict)
+  require faster.size == voters.size, every at in 0..voters.size { faster[at] <= voters[at] }
+  claim if lenient.shows_slowdown(faster) { strict.shows_slowdown(voters) }
+
+  votes_keep_order(strict, lenient, voters.last_items(4), faster.last_items(4), :sharp)
+  votes_keep_order(strict, lenient, voters.last_items(10), faster.last_items(10), :sustained)
+  votes_keep_order(strict, lenient, voters.last_items(2), faster.last_items(2), :sustained)
+}
+
 proof fn votes_keep_order(
   strict: Yardstick,
   lenient: Yardstick,
@@ -204,6 +245,48 @@ pub proof fn one_build_cannot_decide(
 
   claim if yardstick.judge(voters, latest).is_calm() {
     yardstick.judge(others, other_latest) is not :slower
+  }
+}
+
+// A slowdown is still there with one build changed, if it had a vote to spare or that build is
+// slow.
+pub proof fn spare_vote_is_enough(
+  yardstick: Yardstick,
+  voters: [Timing],
+  others: [Timing],
+  stray: Int,
+) {
+  require others.size == voters.size <= max_voters
+  require every at in 0..voters.size { at == stray or others[at] == voters[at] }
+
+  claim if are_last_slower(voters, 4, yardstick.reference, 3 * yardstick.noise)
+      or are_last_slower(voters, 9, yardstick.reference, 2 * yardstick.noise)
+      or yardstick.is_lasting(others) {
+    yardstick.shows_slowdown(others)
+  }
+
+  slow_builds_are_counted(yardstick, others, :sharp, 4, stray)
+  slow_builds_are_counted(yardstick, others, :sustained, 9, stray)
+  slow_builds_are_counted(yardstick, others, :sharp, 3, -1)
+  slow_builds_are_counted(yardstick, others, :sustained, 8, -1)
+}
+
+// If the last `count` builds are slow, except perhaps the one at `stray`, the rule has their votes.
+proof fn slow_builds_are_counted(
+  yardstick: Yardstick,
+  voters: [Timing],
+  rule: Rule,
+  count: Int,
+  stray: Int,
+) {
+  require 2 <= count <= rule.builds, voters.size <= max_voters
+
+  spec first = voters.size - count
+  claim if first >= 0 and every at in first..voters.size {
+    at == stray or is_slower(voters[at], yardstick.reference, rule.deviations * yardstick.noise)
+  } {
+    yardstick.missing_votes(voters, rule) <= rule.votes - count + Int(stray >= 0)
+      and voters.last_items(2).any(median => yardstick.is_slow(median, :sustained))
   }
 }
 

@@ -118,8 +118,30 @@ pub fn Series.finding(self) -> Finding? {
       and @recent_builds().count(build => has_two_slow(build, reference.level)) >= 3
   }
 
-  // Three slow builds in a row, or eight that are less slow, are always reported. They raise an
-  // alarm if they're that slow by the ceilings too.
+  // Three slow builds in a row, or eight that are less slow, are always reported.
+  claim if @has_lasting_slowdown(@level(), @noise) { result is some(:likely_slower | :slower) }
+
+  // They raise an alarm if they're that slow by the ceilings too, with a vote to spare.
+  claim if has_vote_to_spare(@recent_builds(), @level_ceiling(), max(@noise, @noise_ceiling)) {
+    result is some(:slower)
+  }
+
+  finding = try @finding_by_medians()
+  if finding is not :slower { return finding }
+
+  lenient = (try @yardsticks()).lenient
+  (voters, lowest) = (@voters(), lowest_medians(@voting_builds()))
+  proof spare_votes_outlast_a_stray(@recent_builds(), voters, lowest, lenient)
+  if lenient.is_slow_despite_a_stray(voters, lowest) { :slower } else { :likely_slower }
+}
+
+// This takes each build at its median, so one timing may have cast the deciding vote.
+fn Series.finding_by_medians(self) -> Finding? {
+  claim if result is some(:likely_slower | :slower) {
+    @references.last() is some(reference)
+      and @recent_builds().count(build => has_two_slow(build, reference.level)) >= 3
+  }
+
   claim if @has_lasting_slowdown(@level(), @noise) { result is some(:likely_slower | :slower) }
   claim if @has_lasting_slowdown(@level_ceiling(), max(@noise, @noise_ceiling)) {
     result is some(:slower)
@@ -292,7 +314,8 @@ fn Series.add_build(edit self, take build: Build) {
 fn Series.next_noise(self) -> Learned {
   require not @references.is_empty()
 
-  (some(yardsticks), some(finding)) = (@yardsticks(), @finding()) else panic("there's a reference")
+  (some(yardsticks), some(finding)) =
+    (@yardsticks(), @finding_by_medians()) else panic("there's a reference")
   learned = learn_noise(@builds)
   could_be_calm = finding is not :slower and @is_calm_at_best(yardsticks.lenient)
   Learned {
@@ -416,6 +439,14 @@ spec fn Series.has_lasting_slowdown(self, level: Int, deviation: Int) -> Bool {
     or ends_slow(@recent_builds(), 8, level, 2 * deviation)
 }
 
+// A lasting slowdown, with a slow build to spare, or else a slow timing to spare in each build.
+spec fn has_vote_to_spare(builds: [Build], level: Int, deviation: Int) -> Bool {
+  ends_slow(builds, 4, level, 3 * deviation)
+    or ends_slow(builds, 9, level, 2 * deviation)
+    or ends_surely_slow(builds, 3, level, 3 * deviation)
+    or ends_surely_slow(builds, 8, level, 2 * deviation)
+}
+
 // In each of the last `count` builds, most timings are slower by over 2% and over `millionths`.
 spec fn ends_slow(builds: [Build], count: Int, level: Int, millionths: Int) -> Bool {
   0 <= count <= builds.size and every at in builds.size - count..builds.size {
@@ -423,9 +454,21 @@ spec fn ends_slow(builds: [Build], count: Int, level: Int, millionths: Int) -> B
   }
 }
 
+// And most would still be, if one of them weren't.
+spec fn ends_surely_slow(builds: [Build], count: Int, level: Int, millionths: Int) -> Bool {
+  0 <= count <= builds.size and every at in builds.size - count..builds.size {
+    is_surely_slow(builds[at], level, millionths)
+  }
+}
+
 spec fn is_mostly_slow(build: Build, level: Int, millionths: Int) -> Bool {
   timings = all_timings(build)
   2 * timings.count(time => judge.is_slower(time, level, millionths)) > timings.size
+}
+
+spec fn is_surely_slow(build: Build, level: Int, millionths: Int) -> Bool {
+  timings = all_timings(build)
+  2 * (timings.count(time => judge.is_slower(time, level, millionths)) - 1) > timings.size
 }
 
 // The last ten builds, leaving out any that were there when the reference was set.
@@ -498,7 +541,12 @@ proof fn median_is_unique(build: Build, one: Int, other: Int) {
 
 proof fn slow_median(build: Build, median: Int, level: Int, millionths: Int) {
   require is_median(build, median)
-  claim if is_mostly_slow(build, level, millionths) { judge.is_slower(median, level, millionths) }
+  claim is_mostly_slow(build, level, millionths) == judge.is_slower(median, level, millionths)
+}
+
+proof fn slow_lowest_median(build: Build, lowest: Int, level: Int, millionths: Int) {
+  require is_beside_median(build, -1, lowest)
+  claim if is_surely_slow(build, level, millionths) { judge.is_slower(lowest, level, millionths) }
 }
 
 proof fn slow_builds_vote(builds: [Build], times: [Timing], yardstick: Yardstick) {
@@ -525,6 +573,55 @@ proof fn slow_builds_vote(builds: [Build], times: [Timing], yardstick: Yardstick
     }
   } by {
     slow_median(build, times[at], level, 2 * yardstick.noise)
+  }
+}
+
+proof fn spare_votes_outlast_a_stray(
+  builds: [Build],
+  times: [Timing],
+  lowest: [Timing],
+  yardstick: Yardstick,
+) {
+  require are_medians(builds, times), times.size <= judge.max_voters
+  require lowest.size == builds.size,
+    every at, build in builds { is_beside_median(build, -1, lowest[at]) }
+
+  spec level = yardstick.reference
+  spec sharp = 3 * yardstick.noise
+  spec sustained = 2 * yardstick.noise
+  claim if has_vote_to_spare(builds, level, yardstick.noise) {
+    every at in 0..times.size { yardstick.shows_slowdown(times.with_item_at(at, lowest[at])) }
+  }
+
+  all_are_slow_alike(builds, times, lowest, level, sharp)
+  all_are_slow_alike(builds, times, lowest, level, sustained)
+  prove every at in 0..times.size {
+    if judge.are_last_slower(times, 4, level, sharp)
+        or judge.are_last_slower(times, 9, level, sustained)
+        or yardstick.is_lasting(times.with_item_at(at, lowest[at])) {
+      yardstick.shows_slowdown(times.with_item_at(at, lowest[at]))
+    }
+  } by {
+    judge.spare_vote_is_enough(yardstick, times, times.with_item_at(at, lowest[at]), at)
+  }
+}
+
+proof fn all_are_slow_alike(
+  builds: [Build],
+  times: [Timing],
+  lowest: [Timing],
+  level: Int,
+  millionths: Int,
+) {
+  require are_medians(builds, times), lowest.size == builds.size
+  require every at, build in builds { is_beside_median(build, -1, lowest[at]) }
+  claim every at, build in builds {
+    (not is_mostly_slow(build, level, millionths) or judge.is_slower(times[at], level, millionths))
+      and (not is_surely_slow(build, level, millionths)
+        or judge.is_slower(lowest[at], level, millionths))
+  } by {
+    slow_median(build, times[at], level, millionths)
+    slow_lowest_median(build, lowest[at], level, millionths)
   }
 }
 

@@ -133,6 +133,15 @@ test "a stray doesn't bring back the alarm for a slowdown that has gone" {
   expect disturbed.finding() == :likely_slower
 }
 
+test "a fast timing in each build puts off an alarm by just one build" {
+  var history = anchored([])
+  for number in 1..=60 {
+    add_run(edit history, [1_000_000, 1_200_007, 1_300_000])
+    if number == 3 { expect history.finding() == :likely_slower }
+    if number > 3 { expect history.finding() == :slower }
+  }
+}
+
 test "a slowdown names its builds" {
   expect anchored([1000, 1200, 1200, 1200]).slowdown()
     == Slowdown { level: 1_200_000, shape: :step, first_build: "b7", last_build: "b7" }

@@ -132,7 +132,9 @@ pub fn stray_raises_no_alarm(clean: Series, disturbed: Series, stray: Stray) -> 
     yardsticks.lenient, voters, others, voter.build, latest, other_latest,
   )
 
-  clean.finding() is not some(:steady | :maybe_faster) or disturbed.finding() is not some(:slower)
+  clean.finding() is not some(:steady | :maybe_faster)
+    or (disturbed.finding() is not some(:slower)
+      and disturbed.finding_by_medians() is not some(:slower))
 }
 
 // Rule 2: if there's an alarm with the stray, a slowdown is named without it. The most that a stray
@@ -144,6 +146,33 @@ pub fn alarm_holds_without_a_stray(clean: Series, disturbed: Series, stray: Stra
       or (clean.finding() is some(:maybe_fixed)
         and is_mostly_slow(clean.builds[clean.builds.size - 2], clean.level(), 2 * clean.noise))
   }
+
+  (some(yardstick), some(yardsticks)) = (clean.yardstick(), disturbed.yardsticks()) else return
+  if disturbed.finding() is not some(:slower) { return }
+
+  (voters, others) = (clean.voters(), disturbed.voters())
+  lowest = lowest_medians(disturbed.voting_builds())
+  voter = stray.among_last(voters.size, clean.builds.size)
+  doubted = if 0 <= voter.build < voters.size { voter.build } else { 0 }
+  spec forgiven = others.with_item_at(doubted, lowest[doubted])
+  proof other_medians_agree(clean.recent_builds(), disturbed.recent_builds(), voter, voters, others)
+  proof all_medians_are_near(
+    clean.recent_builds(),
+    disturbed.recent_builds(),
+    voter,
+    voters,
+    -1,
+    lowest,
+  )
+  prove yardsticks.lenient.shows_slowdown(forgiven)
+  proof judge.slowdown_stays(yardstick, yardsticks.lenient, voters, forgiven)
+  prove yardstick.shows_slowdown(voters)
+
+  last = clean.builds.size - 1
+  latest = clean.builds[last].median()
+  proof median_is_unique(clean.builds[last], latest, voters[voters.size - 1])
+  proof slow_median(clean.builds[last - 1], voters[voters.size - 2], clean.level(), 2 * clean.noise)
+  _ = clean.finding()
 }
 
 // Rule 3: if a record lowers the reference with the stray, then each of the last five builds but
