@@ -149,6 +149,18 @@ test "a slowdown names its builds" {
     == Slowdown { level: 1_040_000, shape: :drift, first_build: "b6", last_build: "b10" }
 }
 
+test "a large step isn't blamed for the slowdowns that came after it" {
+  expect anchored(List.filled(7, 1500) + List.filled(8, 1800)).slowdown()
+    == Slowdown { level: 1_800_000, shape: :drift, first_build: "b6", last_build: "b13" }
+  expect anchored(List.filled_by(16, at => 1300 + 10 * at)).slowdown()
+    == Slowdown { level: 1_430_000, shape: :drift, first_build: "b6", last_build: "b21" }
+}
+
+test "a step that was mostly fixed isn't blamed for the next one" {
+  expect anchored(List.filled(3, 2000) + List.filled(20, 1030) + List.filled(5, 2000)).slowdown()
+    == Slowdown { level: 2_000_000, shape: :drift, first_build: "b6", last_build: "b33" }
+}
+
 test "a step among the first five builds is traced back there" {
   var history = Series.new()
   add_builds(edit history, [1000, 1000, 1000] + List.filled(5, 1500))
