@@ -32,6 +32,31 @@ test "two steps are both in the range" {
   expect onset([1050, 1050, 1050] + List.filled(10, 1500), 1500) == (:drift, 5, 8)
 }
 
+// Up to six stairs, which end in a slowdown. A fall that's brief may be stray builds, so unless the
+// stairs only rise, each lasts for five builds or more.
+fn stairs(edit rng: random.Rng) -> List<Timing> {
+  var heights: List<Timing> = List.filled_by(rng.below(6), _ => 1000 + rng.below(800))
+  heights.push(1030 + rng.below(800))
+  is_rising = rng.chance(0.5)
+  if is_rising { heights.sort() }
+
+  shortest = if is_rising { 1 } else { 5 }
+  heights.flat_map(height => List.filled(shortest + rng.below(8), height))
+    + List.filled(2, heights[heights.size - 1])
+}
+
+test "the builds outside the range have no part in the slowdown" (seed: u16) {
+  var rng = random.new(seed)
+  times = stairs(edit rng)
+  level = times[times.size - 1]
+  (_, first, last) = onset(times, level)
+
+  // It's at the reference just before the range, and at its level from the end of the range on.
+  medians: List<Timing> = List.filled(5, 1000) + times
+  expect medians[first - 1] <= 1020
+  for median in medians[last..] { expect 1021 * median >= 1000 * level }
+}
+
 // Locates the slowdown in 200 seeded histories with 1% of noise, which first changes at
 // position 20.
 fn noisy_onsets(builds: Size, level: F64, slowdown: fn(Int) -> F64) -> List<Onset> {
