@@ -55,8 +55,9 @@ The history is in .creepwatch/MACHINE.json, or in the folder that `--data` names
   three deviations slower, or when a slowdown seems to have gone.
 - **An improvement** is confirmed when five builds in a row are over two deviations faster, by the
   noise's ceiling. Their median becomes the reference.
-- **A step** names one build, and **a drift** a range. The range is an estimate, and a step that's
-  small beside the noise is reported as a short drift.
+- **A step** names one build, and **a drift** a range. The range is an estimate. Several steps are
+  reported as one drift that covers them all, and a step that's small beside the noise as a short
+  drift.
 
 ## What's proved
 The proofs are about a history in memory, and calls that return. Below, "slower" and "faster" always

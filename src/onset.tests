@@ -76,6 +76,10 @@ test "a large step in noise is blamed on the right build" {
   expect noisy_onsets(23, 0.1, _ => 0.1).count(found => found.first == found.last == 20) >= 195
 }
 
+test "a large step in noise is still blamed on the right build long afterwards" {
+  expect noisy_onsets(300, 0.1, _ => 0.1).count(found => found.first == found.last == 20) >= 195
+}
+
 test "a small step in noise is within the range" {
   expect noisy_onsets(30, 0.04, _ => 0.04).count(found => found.first <= 20 <= found.last) >= 185
 }
