@@ -142,6 +142,14 @@ test "a fast timing in each build puts off an alarm by just one build" {
   }
 }
 
+test "a stray isn't the deciding vote for an improvement" {
+  var history = anchored([800, 800, 800, 800]), disturbed = copy history
+  add_run(edit history, [970_000, 1_000_000, 1_001_000])
+  add_run(edit disturbed, [970_000, 1, 1_001_000])
+  expect history.levels() == [1000]
+  expect disturbed.levels() == [1000]
+}
+
 test "a slowdown names its builds" {
   expect anchored([1000, 1200, 1200, 1200]).slowdown()
     == Slowdown { level: 1_200_000, shape: :step, first_build: "b7", last_build: "b7" }
