@@ -324,11 +324,11 @@ fn expect_stray_decides_nothing(runs: [Run], disturbed_runs: [Run]) {
     add_run(edit clean, timings)
     add_run(edit disturbed, disturbed_runs[at])
 
-    // An improvement needs four builds that are fast without the stray.
+    // An improvement needs five builds that are fast without the stray.
     if was is some(before) and disturbed.yardstick()?.reference != before.reference {
       limit = 1.0 + max(0.02, 2.0 * noise.as_fraction(clean.noise))
-      recent = runs[..at + 1].last_items(5)
-      expect recent.count(each => F64(run.median(each)) * limit < F64(before.reference)) >= 4
+      recent = runs[..at + 1].last_items(6)
+      expect recent.count(each => F64(run.median(each)) * limit < F64(before.reference)) >= 5
     }
 
     if clean.references.size != disturbed.references.size { return }

@@ -175,8 +175,9 @@ pub fn alarm_holds_without_a_stray(clean: Series, disturbed: Series, stray: Stra
   _ = clean.finding()
 }
 
-// Rule 3: if a record lowers the reference with the stray, then each of the last five builds but
-// the stray's own is faster by over 2%, and by over two deviations of the noise without the stray.
+// Rule 3: if a record lowers the reference with the stray, then without it five builds since that
+// reference are over 2% and over two deviations faster. They're the last five, or the last six
+// except for the stray's own.
 pub fn stray_confirms_no_improvement(
   clean: Series,
   disturbed: Series,
@@ -204,10 +205,24 @@ pub fn stray_confirms_no_improvement(
 
   is_lowered = next_disturbed.references.size > disturbed.references.size
   proof_only(
-    not is_one_stray or not is_lowered or every at in 0..5 {
-      at == recent.build or judge.is_faster(times[at], disturbed.level(), next_clean.noise)
-    }
+    not is_one_stray
+      or not is_lowered
+      or next_clean.ends_fast(5, disturbed.level(), -1)
+      or (clean.references[clean.references.size - 1].builds_seen + 6 <= next_clean.builds.size
+        and next_clean.ends_fast(6, disturbed.level(), stray.build))
   )
+}
+
+// In each of the last `count` builds, except perhaps the one at `stray`, half the timings are fast.
+spec fn Series.ends_fast(self, count: Int, level: Int, stray: Int) -> Bool {
+  0 <= count <= @builds.size and every at in @builds.size - count..@builds.size {
+    at == stray or is_half_fast(@builds[at], level, @noise)
+  }
+}
+
+spec fn is_half_fast(build: Build, level: Int, deviation: Int) -> Bool {
+  timings = all_timings(build)
+  2 * timings.count(time => judge.is_faster(time, level, deviation)) >= timings.size
 }
 
 fn learned_noise_is_covered(builds: [Build], others: [Build], stray: Stray) {
