@@ -15,7 +15,8 @@ change.
   for ever, when a slowdown is right at the limit, so accepting has to be able to end it.
 - **Can one timing be the last straw?** Any limit has some timing that tips it, so rules 2 and 3 are
   read as a margin: a stray never raises an alarm for a slowdown that isn't there without it, and
-  never confirms an improvement unless four other builds show it. It can still be the fifth build's deciding vote, or move a new or
+  never confirms an improvement unless five builds show it without the stray. It can still decide
+  whether those five are enough, or move a new or
   accepted level as far as the next build's median. If that improvement is then lost, or later builds
   are slower than that accepted level, the alarm stands.
 - **What about a slowdown in a benchmark's first builds?** There's no reference to compare it with

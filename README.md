@@ -54,7 +54,8 @@ The history is in .creepwatch/MACHINE.json, or in the folder that `--data` names
 - **It's unsure** when one of those rules lacks a single build, when the latest build alone is over
   three deviations slower, or when a slowdown seems to have gone.
 - **An improvement** is confirmed when five builds in a row are over two deviations faster, by the
-  noise's ceiling. Their median becomes the reference.
+  noise's ceiling. If one timing could spoil that, it takes six. The median of the last five becomes
+  the reference.
 - **A step** names one build, and **a drift** a range. The range is an estimate. Several steps are
   reported as one drift that covers them all, and a step that's small beside the noise as a short
   drift.
@@ -71,7 +72,8 @@ mean by over 2% as well.
   changes no build and no other benchmark.
 - A reference that recording sets is the median of the last five builds, and three of them have each
   matched or beaten it with two timings. It's lowered exactly when all five came after the old one,
-  and are over two deviations faster, by the noise's ceiling.
+  and are over two deviations faster, by the noise's ceiling, and either each has a fast timing to
+  spare or the same is true of the build before them.
 
 **Stray timings**
 - A slowdown takes three of the last ten builds, all since the reference was set, that each have two
@@ -80,11 +82,11 @@ mean by over 2% as well.
   other names a slowdown too, whatever the stray did to the noise or to the reference's level. The
   one exception is when the other's latest build is its first good one after a slowdown, so a stray
   can hide a fix for one build.
-- If one of them lowers the reference, then four of the last five builds are over two deviations
+- If one of them lowers the reference, then five of the last six builds are over two deviations
   faster than its old reference in the other too, by that one's own noise.
 - Those two proofs follow the histories from their first build, through each record. They stop at an
-  `accept`, or once one has an improvement that the other doesn't. So a stray can still be the
-  deciding vote beside four fast builds, and can shift a new level among the builds that it's made
+  `accept`, or once one has an improvement that the other doesn't. So a stray can still decide
+  whether five fast builds are enough, and can shift a new level among the builds that it's made
   from. NOTES.md has that as an open question.
 
 **Builds**

@@ -142,9 +142,15 @@ pub fn Yardsticks.judge(self, voters: [Timing], latest: Timing) -> Finding {
   finding
 }
 
-// The reference's ceiling isn't used, since that would make an improvement easier.
-pub fn Yardsticks.is_improved(self, voters: [Timing]) -> Bool {
-  Yardstick { reference: @usual.reference, noise: @lenient.noise }.improvement(voters) is not none
+// `highest` has the highest that one timing could take each voter. If that could spoil one of the
+// five builds, it takes a sixth.
+pub fn Yardsticks.is_improved(self, voters: [Timing], highest: [Timing]) -> Bool {
+  // The reference's ceiling isn't used, since that would make an improvement easier.
+  yardstick = Yardstick { reference: @usual.reference, noise: @lenient.noise }
+  if yardstick.improvement(voters) is none { return false }
+
+  yardstick.improvement(highest) is not none
+    or yardstick.improvement(voters[..voters.size - 1]) is not none
 }
 
 // This time is over 2% and over `millionths` slower than the reference.

@@ -239,12 +239,11 @@ pub fn Series.record(edit self, build_name: Name, timings: Run) {
       and every build in @builds.last_items(5) { has_two_fast(build, was.level) }
   }
 
-  // It's lowered exactly when their medians are over two deviations faster too, by the ceiling.
+  // It's lowered exactly when they're over two deviations faster too, by the ceiling, with a build
+  // or a timing to spare.
   claim if old @references.last() is some(was) {
     (@references.size > old @references.size)
-      == (was.builds_seen + 5 <= @builds.size
-        and medians(@builds.last_items(5))
-          .all(median => judge.is_faster(median, was.level, max(@noise, @noise_ceiling))))
+      == has_improved(@builds, was, max(@noise, @noise_ceiling))
   }
 
   // A build that's known already gets no second place, and a new one gets just one.
@@ -340,18 +339,28 @@ fn lowest_medians(builds: [Build]) -> List<Timing> {
 }
 
 fn Series.tighten(edit self) {
-  yardsticks = @yardsticks() else return
-  if @voting_builds().size < reference_builds { return }
+  if not @is_improved() { return }
 
-  basis = @builds.last_items(reference_builds)
-  times = medians(basis)
-  if not yardsticks.is_improved(times) { return }
+  lowered = reference_from(@builds, :improved)
+  proof improvement_is_backed(
+    @builds,
+    @references[@references.size - 1],
+    max(@noise, @noise_ceiling),
+    lowered.level,
+  )
+  @references.push(lowered)
+}
 
-  prove every at, build in basis { has_two_fast(build, yardsticks.usual.reference) } by {
-    fast_median_is_backed(build, times[at], yardsticks.usual.reference)
-  }
+fn Series.is_improved(self) -> Bool {
+  claim result
+    == (@references.last() is some(reference)
+      and has_improved(@builds, reference, max(@noise, @noise_ceiling)))
 
-  @references.push(reference_from(@builds, :improved))
+  yardsticks = @yardsticks() else return false
+  builds = @voting_builds().last_items(reference_builds + 1)
+  (times, highest) = (medians(builds), highest_medians(builds))
+  proof all_are_fast_alike(builds, times, highest, @level(), yardsticks.lenient.noise)
+  yardsticks.is_improved(times, highest)
 }
 
 // Makes a reference from the median of the last builds.
@@ -360,6 +369,7 @@ fn reference_from(builds: [Build], take cause: Cause) -> Reference {
   claim result.builds_seen == builds.size and result.cause == old cause
   claim result.level == run.median(medians(builds.last_items(5)))
   claim result.ceiling == highest_level(builds.last_items(5))
+  claim any build in builds.last_items(5) { is_median(build, result.level) }
   claim builds.last_items(5).count(build => has_two_as_fast(build, result.level)) >= 3
 
   basis = builds.last_items(reference_builds)
@@ -469,6 +479,29 @@ spec fn is_mostly_slow(build: Build, level: Int, millionths: Int) -> Bool {
 spec fn is_surely_slow(build: Build, level: Int, millionths: Int) -> Bool {
   timings = all_timings(build)
   2 * (timings.count(time => judge.is_slower(time, level, millionths)) - 1) > timings.size
+}
+
+// Five fast builds since the reference, that each have a fast timing to spare, or else six.
+spec fn has_improved(builds: [Build], reference: Reference, deviation: Int) -> Bool {
+  since = builds.size - reference.builds_seen
+  (since >= 5 and every at in builds.size - 5..builds.size {
+    is_surely_fast(builds[at], reference.level, deviation)
+  })
+    or (since >= 6 and every at in builds.size - 6..builds.size {
+      is_half_fast(builds[at], reference.level, deviation)
+    })
+}
+
+// At least half the timings are faster by over 2% and over two deviations.
+spec fn is_half_fast(build: Build, level: Int, deviation: Int) -> Bool {
+  timings = all_timings(build)
+  2 * timings.count(time => judge.is_faster(time, level, deviation)) >= timings.size
+}
+
+// And half would still be, if one of them weren't.
+spec fn is_surely_fast(build: Build, level: Int, deviation: Int) -> Bool {
+  timings = all_timings(build)
+  2 * (timings.count(time => judge.is_faster(time, level, deviation)) - 1) >= timings.size
 }
 
 // The last ten builds, leaving out any that were there when the reference was set.
@@ -625,7 +658,43 @@ proof fn all_are_slow_alike(
   }
 }
 
-proof fn fast_median_is_backed(build: Build, median: Int, level: Int) {
-  require is_median(build, median)
-  claim if 102 * median < 100 * level { has_two_fast(build, level) }
+proof fn fast_median(build: Build, median: Int, level: Int, deviation: Int) {
+  require is_median(build, median), deviation >= 0
+  claim is_half_fast(build, level, deviation) == judge.is_faster(median, level, deviation)
+}
+
+proof fn fast_highest_median(build: Build, highest: Int, level: Int, deviation: Int) {
+  require is_beside_median(build, 1, highest), deviation >= 0
+  claim is_surely_fast(build, level, deviation) == judge.is_faster(highest, level, deviation)
+}
+
+proof fn all_are_fast_alike(
+  builds: [Build],
+  times: [Timing],
+  highest: [Timing],
+  level: Int,
+  deviation: Int,
+) {
+  require are_medians(builds, times), highest.size == builds.size, deviation >= 0
+  require every at, build in builds { is_beside_median(build, 1, highest[at]) }
+  claim every at, build in builds {
+    is_half_fast(build, level, deviation) == judge.is_faster(times[at], level, deviation)
+      and is_surely_fast(build, level, deviation) == judge.is_faster(highest[at], level, deviation)
+  } by {
+    fast_median(build, times[at], level, deviation)
+    fast_highest_median(build, highest[at], level, deviation)
+  }
+}
+
+proof fn improvement_is_backed(builds: [Build], was: Reference, deviation: Int, level: Int) {
+  require has_improved(builds, was, deviation), deviation >= 0
+  require any build in builds.last_items(5) { is_median(build, level) }
+  claim every build in builds.last_items(5) {
+    has_two_fast(build, was.level) and (not is_median(build, level) or level < was.level)
+  } by {
+    prove is_half_fast(build, was.level, deviation)
+    if is_median(build, level) { fast_median(build, level, was.level, deviation) }
+  }
+
+  claim level < was.level
 }

@@ -150,6 +150,14 @@ test "a stray isn't the deciding vote for an improvement" {
   expect disturbed.levels() == [1000]
 }
 
+test "a slow timing in each build puts off an improvement by just one build" {
+  var history = anchored([])
+  for _ in 0..5 { add_run(edit history, [800_000, 800_001, 9_000_000]) }
+  expect history.levels() == [1000]
+  add_run(edit history, [800_000, 800_001, 9_000_000])
+  expect history.levels() == [1000, 800]
+}
+
 test "a slowdown names its builds" {
   expect anchored([1000, 1200, 1200, 1200]).slowdown()
     == Slowdown { level: 1_200_000, shape: :step, first_build: "b7", last_build: "b7" }

@@ -195,12 +195,17 @@ pub fn stray_confirms_no_improvement(
   next_disturbed.record(build_name, disturbed_timings)
   next_noise_is_covered(clean, disturbed, stray)
 
-  (basis, other_basis) = (next_clean.builds.last_items(5), next_disturbed.builds.last_items(5))
-  (times, other_times) = (medians(basis), medians(other_basis))
-  recent = stray.among_last(5, next_clean.builds.size)
   spec is_one_stray = differ_by(next_clean.builds, next_disturbed.builds, stray)
-  proof if is_one_stray {
-    other_medians_agree(basis, other_basis, recent, times, other_times)
+  spec ceiling = max(next_disturbed.noise, next_disturbed.noise_ceiling)
+  proof if is_one_stray and next_clean.noise <= ceiling {
+    fast_builds_stay_fast(
+      next_clean.builds,
+      next_disturbed.builds,
+      stray,
+      disturbed.level(),
+      next_clean.noise,
+      ceiling,
+    )
   }
 
   is_lowered = next_disturbed.references.size > disturbed.references.size
@@ -220,9 +225,49 @@ spec fn Series.ends_fast(self, count: Int, level: Int, stray: Int) -> Bool {
   }
 }
 
-spec fn is_half_fast(build: Build, level: Int, deviation: Int) -> Bool {
-  timings = all_timings(build)
-  2 * timings.count(time => judge.is_faster(time, level, deviation)) >= timings.size
+proof fn fast_builds_stay_fast(
+  builds: [Build],
+  others: [Build],
+  stray: Stray,
+  level: Int,
+  deviation: Int,
+  ceiling: Int,
+) {
+  require differ_by(builds, others, stray), 0 <= deviation <= ceiling
+  claim every at, other in others {
+    if is_surely_fast(other, level, ceiling)
+        or (at != stray.build and is_half_fast(other, level, ceiling)) {
+      is_half_fast(builds[at], level, deviation)
+    }
+  } by {
+    fast_timings_stay_fast(
+      all_timings(builds[at]),
+      all_timings(other),
+      if at == stray.build { stray.timing } else { -1 },
+      level,
+      deviation,
+      ceiling,
+    )
+  }
+}
+
+proof fn fast_timings_stay_fast(
+  timings: [Timing],
+  others: [Timing],
+  stray: Int,
+  level: Int,
+  deviation: Int,
+  ceiling: Int,
+) {
+  require run.differ_by_one(timings, others, stray), 0 <= deviation <= ceiling
+  claim timings.count(time => judge.is_faster(time, level, deviation))
+      + Int(0 <= stray < timings.size)
+    >= others.count(time => judge.is_faster(time, level, ceiling))
+
+  if timings.size > 0 {
+    last = timings.size - 1
+    fast_timings_stay_fast(timings[..last], others[..last], stray, level, deviation, ceiling)
+  }
 }
 
 fn learned_noise_is_covered(builds: [Build], others: [Build], stray: Stray) {
