@@ -107,6 +107,15 @@ test "a stray that moves the first reference raises no alarm" {
   expect recorded(runs).finding() == :likely_slower
 }
 
+test "a stray that moves an accepted level raises no alarm" {
+  last_timing = each(1_300_000, 1)
+  var history = anchored([1200, 1300])
+  add_run(edit history, [1_201_000, 1_301_000, last_timing])
+  history.accept("checks bounds")
+  add_builds(edit history, List.filled(5, 1300))
+  expect history.finding() == if last_timing == 1 { :likely_slower } else { :steady }
+}
+
 test "a stray that ends the calm doesn't freeze the noise that an alarm is judged by" {
   // The machine gets noisier from b6 on, and that's first learned after b10.
   var runs: List<Run> = List.filled(5, [1000, 1000, 1000])
