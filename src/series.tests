@@ -334,7 +334,7 @@ fn borderline_runs(edit rng: random.Rng) -> List<Run> {
 }
 
 // Records both lists of runs side by side, for as long as their references are set together.
-fn expect_stray_decides_nothing(runs: [Run], disturbed_runs: [Run]) {
+fn expect_stray_decides_nothing(runs: [Run], disturbed_runs: [Run], is_accepting: Bool) {
   var clean = Series.new(), disturbed = Series.new()
   for at, timings in runs {
     was = disturbed.yardstick()
@@ -352,6 +352,14 @@ fn expect_stray_decides_nothing(runs: [Run], disturbed_runs: [Run]) {
     if clean.finding() is some(finding) and finding.is_calm() {
       expect disturbed.finding() != :slower
     }
+
+    if is_accepting and clean.slowdown() is not none and disturbed.slowdown() is not none {
+      clean.accept("why not")
+      disturbed.accept("why not")
+      expect clean.yardstick() is some(usual)
+        and disturbed.yardsticks() is some(yardsticks)
+        and usual.reference <= yardsticks.lenient.reference
+    }
   }
 }
 
@@ -362,7 +370,9 @@ test "a stray timing in any build neither raises an alarm nor tightens the refer
   for at, timings in runs {
     var others = copy runs
     others[at][rng.below(timings.size)] = [1, 10_003][rng.below(2)]
-    expect_stray_decides_nothing(runs, others)
-    expect_stray_decides_nothing(others, runs)
+    for is_accepting in [false, true] {
+      expect_stray_decides_nothing(runs, others, is_accepting)
+      expect_stray_decides_nothing(others, runs, is_accepting)
+    }
   }
 }

@@ -376,6 +376,22 @@ pub fn recording_keeps_a_stray_covered(
   proof_only(not are_twins(next_clean, next_disturbed, stray) or next_disturbed.covers(next_clean))
 }
 
+// Accepting a slowdown in both histories keeps it true too.
+pub fn accepting_keeps_a_stray_covered(
+  clean: Series,
+  disturbed: Series,
+  stray: Stray,
+  reason: Reason,
+) -> ProofOnly<Bool> {
+  proved require are_twins(clean, disturbed, stray), disturbed.covers(clean)
+  claim result
+
+  var next_clean = copy clean, next_disturbed = copy disturbed
+  next_clean.accept(reason) catch _ { return proof_only(true) }
+  next_disturbed.accept(reason) catch _ { return proof_only(true) }
+  proof_only(are_twins(next_clean, next_disturbed, stray) and next_disturbed.covers(next_clean))
+}
+
 pub proof fn new_histories_cover_a_stray(stray: Stray) {
   claim are_twins(Series.new(), Series.new(), stray) and Series.new().covers(Series.new())
 }
