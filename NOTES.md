@@ -17,8 +17,8 @@ change.
   read as a margin: a stray never raises an alarm for a slowdown that isn't there without it, and
   never confirms an improvement unless five builds show it without the stray. It can still decide
   whether those five are enough, or move a new or
-  accepted level as far as the next build's median. If that improvement is then lost, or later builds
-  are slower than that accepted level, the alarm stands.
+  accepted level as far as the next build's median. If that improvement is then lost, the alarm
+  stands.
 - **What about a slowdown in a benchmark's first builds?** There's no reference to compare it with
   yet, so one that covers most of the first five builds becomes part of the first reference.
 
@@ -45,8 +45,8 @@ change.
 - The noise is relearned when a new build arrives, from the builds before it. While there's any sign
   of a slowdown it can only fall. It's widened while there are few builds, and for a coarse timer.
 - The noise's ceiling is relearned with it, unless there's an alarm, or a sign of a slowdown that
-  remains when each build is forgiven one timing. The ceilings aren't printed. An accepted level is
-  its own ceiling, and so is a noise or a reference that was saved before there were ceilings.
+  remains when each build is forgiven one timing. The ceilings aren't printed. A noise or a
+  reference that was saved without a ceiling is its own.
 - A history file that lists a build twice is refused by every command, until it's mended by hand.
 - A slowdown's level, which `accept` makes the reference, is the median of the slow builds among the
   last five. So it can lag a drift, and a drift that goes on raises a new alarm.

@@ -84,8 +84,8 @@ mean by over 2% as well.
   can hide a fix for one build.
 - If one of them lowers the reference, then five of the last six builds are over two deviations
   faster than its old reference in the other too, by that one's own noise.
-- Those two proofs follow the histories from their first build, through each record. They stop at an
-  `accept`, or once one has an improvement that the other doesn't. So a stray can still decide
+- Those two proofs follow the histories from their first build, through each record and accept. They
+  stop once one has a new reference that the other doesn't. So a stray can still decide
   whether five fast builds are enough, and can shift a new level among the builds that it's made
   from. NOTES.md has that as an open question.
 

@@ -125,6 +125,11 @@ pub fn Yardstick.slow_level(self, voters: [Timing]) -> Timing {
   run.median(voters.last_items(reference_builds).filter(median => @is_slow(median, :sustained)))
 }
 
+// How many of these builds are slow enough to have a say in a slowdown's level.
+pub fn Yardstick.slow_count(self, medians: [Timing]) -> Int {
+  medians.count(median => @is_slow(median, :sustained))
+}
+
 // One stray timing can move the reference and the noise, and so all the votes at once. `lenient`
 // has the most that each could be without it, and only that can raise an alarm.
 pub data Yardsticks { usual: Yardstick, lenient: Yardstick }
@@ -220,7 +225,7 @@ pub proof fn slowdown_stays(
   votes_keep_order(strict, lenient, voters.last_items(2), faster.last_items(2), :sustained)
 }
 
-proof fn votes_keep_order(
+pub proof fn votes_keep_order(
   strict: Yardstick,
   lenient: Yardstick,
   voters: [Timing],
@@ -293,6 +298,50 @@ proof fn slow_builds_are_counted(
   } {
     yardstick.missing_votes(voters, rule) <= rule.votes - count + Int(stray >= 0)
       and voters.last_items(2).any(median => yardstick.is_slow(median, :sustained))
+  }
+}
+
+// Either rule leaves three slow builds among the last five, and over half of the slow ones are at
+// least at the slowdown's level.
+pub proof fn slow_level_is_backed(yardstick: Yardstick, voters: [Timing], level: Int) {
+  require 0 < voters.size <= max_voters
+  require yardstick.judge(voters, voters[voters.size - 1]) is :slower
+  require is_slow_level(level, voters, yardstick.reference, yardstick.noise)
+  claim yardstick.slow_count(voters.last_items(5)) >= 3
+  claim 2 * voters.last_items(5).count(time => time >= level)
+    > yardstick.slow_count(voters.last_items(5))
+
+  sharp_votes_are_slow(yardstick, voters.last_items(4))
+  last_builds_keep_votes(yardstick, voters.last_items(5), 4)
+  last_builds_keep_votes(yardstick, voters, 5)
+  prove voters.last_items(5).last_items(4) == voters.last_items(4)
+  prove voters.last_items(10) == voters
+  slow_builds_are_among_all(yardstick, voters.last_items(5), level)
+}
+
+proof fn sharp_votes_are_slow(yardstick: Yardstick, voters: [Timing]) {
+  require voters.size <= max_voters
+  claim voters.count(median => yardstick.is_slow(median, :sharp)) <= yardstick.slow_count(voters)
+
+  if voters.size > 0 { sharp_votes_are_slow(yardstick, voters[..voters.size - 1]) }
+}
+
+proof fn last_builds_keep_votes(yardstick: Yardstick, voters: [Timing], count: Size) {
+  require voters.size <= max_voters
+  claim 0
+    <= yardstick.slow_count(voters) - yardstick.slow_count(voters.last_items(count))
+    <= max(voters.size - count, 0)
+}
+
+proof fn slow_builds_are_among_all(yardstick: Yardstick, voters: [Timing], level: Int) {
+  require voters.size <= max_voters
+
+  spec slow = voters.filter(time => is_slower(time, yardstick.reference, 2 * yardstick.noise))
+  claim slow.size == yardstick.slow_count(voters)
+  claim slow.count(time => time >= level) <= voters.count(time => time >= level)
+
+  if voters.size > 0 {
+    slow_builds_are_among_all(yardstick, voters[..voters.size - 1], level)
   }
 }
 

@@ -98,7 +98,7 @@ pub fn Series.yardstick(self) -> Yardstick? {
   Yardstick { reference: (try @references.last()).level, noise: @noise }
 }
 
-// A history that was saved before there were ceilings has none, and nor has an accepted level.
+// A history that was saved before there were ceilings has none.
 fn Series.yardsticks(self) -> Yardsticks? {
   reference = try @references.last()
   Yardsticks {
@@ -383,8 +383,22 @@ fn reference_from(builds: [Build], take cause: Cause) -> Reference {
 fn highest_level(basis: [Build]) -> Timing {
   require basis.size == reference_builds
 
-  times = medians(basis)
-  highest_with_one_raised(times, highest_medians(basis))
+  highest_with_one_raised(medians(basis), highest_medians(basis), 3)
+}
+
+// The same for a slowdown's level, which is the median of the slow ones among the last five builds.
+// That's the second slowest of three, and the third slowest of four or five.
+fn Series.highest_slow_level(self) -> Timing {
+  require not @references.is_empty()
+
+  yardsticks = @yardsticks() else panic("there's a reference")
+  basis = @voting_builds().last_items(reference_builds)
+  surely_slow = yardsticks.lenient.slow_count(lowest_medians(basis))
+  highest_with_one_raised(
+    medians(basis),
+    highest_medians(basis),
+    if surely_slow >= 4 { 3 } else { 2 },
+  )
 }
 
 fn highest_medians(builds: [Build]) -> List<Timing> {
@@ -394,24 +408,40 @@ fn highest_medians(builds: [Build]) -> List<Timing> {
   builds.map(build => build.highest_median())
 }
 
-fn highest_with_one_raised(times: [Timing], raised: [Timing]) -> Timing {
-  require times.size == raised.size == reference_builds
+// Returns the most that the time in this place could be, where the slowest is in place 1.
+fn highest_with_one_raised(times: [Timing], raised: [Timing], place: Int) -> Timing {
+  require 1 <= place <= times.size == raised.size
   claim every at in 0..times.size {
-    times.with_item_at(at, raised[at]).count(time => time <= result) >= 3
+    times.with_item_at(at, raised[at]).count(time => time <= result) > times.size - place
   }
 
   var highest: Timing = 1
   for doubted in 0..times.size {
     invariant every at in 0..doubted {
-      times.with_item_at(at, raised[at]).count(time => time <= highest) >= 3
+      times.with_item_at(at, raised[at]).count(time => time <= highest) > times.size - place
     }
 
     var changed = copy times
     changed[doubted] = raised[doubted]
-    highest = max(highest, run.median(changed))
+    higher = max(highest, nth_slowest(changed, place))
+    prove every at in 0..doubted + 1 {
+      times.with_item_at(at, raised[at]).count(time => time <= higher) > times.size - place
+    } by {
+      higher_limit_counts_more(times.with_item_at(at, raised[at]), highest, higher)
+      higher_limit_counts_more(changed, nth_slowest(changed, place), higher)
+    }
+
+    highest = higher
   }
 
   highest
+}
+
+fn nth_slowest(times: [Timing], place: Int) -> Timing {
+  require 1 <= place <= times.size
+  claim rank.is_nth(times, times.size - place, result)
+
+  times.sorted()[times.size - place]
 }
 
 // Makes the present slowdown's level the reference.
@@ -427,13 +457,14 @@ pub fn Series.accept(edit self, reason: Reason) {
       and acceptance.slowdown == (old self).slowdown()
       and added.level == acceptance.slowdown.level
       and added.builds_seen == @builds.size
-      and added.ceiling is none
+      and added.ceiling == (old self).highest_slow_level()
   }
 
   slowdown = @slowdown() else fail NoSlowdown {}
   level = slowdown.level
   cause = Cause.accepted(Acceptance { reason, slowdown })
-  @references.push(Reference { level, builds_seen: @builds.size, cause })
+  ceiling = @highest_slow_level()
+  @references.push(Reference { level, builds_seen: @builds.size, cause, ceiling })
 }
 
 spec fn Series.has_noise(self, learned: Learned) -> Bool {
@@ -656,6 +687,11 @@ proof fn all_are_slow_alike(
     slow_median(build, times[at], level, millionths)
     slow_lowest_median(build, lowest[at], level, millionths)
   }
+}
+
+proof fn higher_limit_counts_more(times: [Timing], limit: Int, higher: Int) {
+  require limit <= higher
+  claim times.count(time => time <= limit) <= times.count(time => time <= higher)
 }
 
 proof fn fast_median(build: Build, median: Int, level: Int, deviation: Int) {

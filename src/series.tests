@@ -200,6 +200,13 @@ test "accepting a slowdown ends the alarm, and the next one starts from there" {
   expect history.slowdown()?.first_build == "b10"
 }
 
+test "an accepted level that no one timing could move is its own ceiling" {
+  var history = anchored([1100, 1200, 1300, 1400, 1500][..each(3..=5)])
+  history.accept("checks bounds")
+  add_builds(edit history, List.filled(3, history.levels()[1] + 30))
+  expect history.finding() == :slower
+}
+
 test "only a confirmed slowdown can be accepted" {
   var history = if each(true, false) { anchored([1200, 1200]) } else { Series.new() }
   expect history.accept("too soon") fails NoSlowdown {}

@@ -294,12 +294,42 @@ fn new_reference_is_covered(builds: [Build], others: [Build], stray: Stray) {
   (basis, other_basis) = (builds.last_items(5), others.last_items(5))
   (times, other_times) = (medians(basis), medians(other_basis))
   raised = highest_medians(other_basis)
-  (level, ceiling) = (run.median(times), highest_with_one_raised(other_times, raised))
+  (level, ceiling) = (run.median(times), highest_with_one_raised(other_times, raised, 3))
   recent = stray.among_last(5, builds.size)
   spec doubted = if 0 <= recent.build < 5 { recent.build } else { 0 }
   prove if differ_by(builds, others, stray) { level <= ceiling } by {
     other_medians_agree(basis, other_basis, recent, times, other_times)
     all_medians_are_near(basis, other_basis, recent, times, 1, raised)
+    rank.counts_keep_order(times, other_times.with_item_at(doubted, raised[doubted]), -1, ceiling)
+    counts_overlap(times, time => time <= ceiling, time => time >= level)
+  }
+}
+
+fn slow_level_is_covered(clean: Series, disturbed: Series, stray: Stray) {
+  proved require are_twins(clean, disturbed, stray), disturbed.covers(clean)
+  claim if clean.slowdown() is some(slowdown) { slowdown.level <= disturbed.highest_slow_level() }
+
+  (some(yardstick), some(yardsticks)) = (clean.yardstick(), disturbed.yardsticks()) else return
+  level = (clean.slowdown() else return).level
+  voters = clean.voters()
+  proof judge.slow_level_is_backed(yardstick, voters, level)
+
+  (basis, other_basis) =
+    (clean.voting_builds().last_items(5), disturbed.voting_builds().last_items(5))
+  (times, other_times) = (voters.last_items(5), medians(other_basis))
+  (lowest, raised) = (lowest_medians(other_basis), highest_medians(other_basis))
+  recent = stray.among_last(basis.size, clean.builds.size)
+  prove differ_by(basis, other_basis, recent) and are_medians(basis, times)
+  proof other_medians_agree(basis, other_basis, recent, times, other_times)
+  proof all_medians_are_near(basis, other_basis, recent, times, -1, lowest)
+  proof all_medians_are_near(basis, other_basis, recent, times, 1, raised)
+  proof judge.votes_keep_order(yardstick, yardsticks.lenient, times, lowest, :sustained)
+
+  place = if yardsticks.lenient.slow_count(lowest) >= 4 { 3 } else { 2 }
+  prove times.count(time => time >= level) >= place
+  ceiling = highest_with_one_raised(other_times, raised, place)
+  spec doubted = if 0 <= recent.build < times.size { recent.build } else { 0 }
+  prove level <= ceiling by {
     rank.counts_keep_order(times, other_times.with_item_at(doubted, raised[doubted]), -1, ceiling)
     counts_overlap(times, time => time <= ceiling, time => time >= level)
   }
@@ -389,6 +419,7 @@ pub fn accepting_keeps_a_stray_covered(
   var next_clean = copy clean, next_disturbed = copy disturbed
   next_clean.accept(reason) catch _ { return proof_only(true) }
   next_disturbed.accept(reason) catch _ { return proof_only(true) }
+  slow_level_is_covered(clean, disturbed, stray)
   proof_only(are_twins(next_clean, next_disturbed, stray) and next_disturbed.covers(next_clean))
 }
 
