@@ -100,8 +100,9 @@ mean by over 2% as well.
   if they're that slow by the ceilings too, and either the build before them is as well or each has
   a slow timing to spare. That the noise and the ceilings aren't too large is only tested.
 - The noise doesn't rise while there's any sign of a slowdown.
-- A machine's report has the exit code 1 exactly when one of its benchmarks has an alarm, and never
-  0 when one is "slower?". Choosing the benchmarks and combining machines are only tested.
+- A machine's report has the exit code 1 exactly when one of its benchmarks has an alarm, and 0
+  exactly when none is SLOWER, "slower?" or "unsure". What makes one unsure, choosing the
+  benchmarks and combining machines are only tested.
 
 **Saving**
 - A file is only ever written by the library's all-or-nothing update, once for each change.

@@ -40,15 +40,14 @@ pub data Report { text: Text, outcome: Outcome }
 
 // A table of the chosen benchmarks, and then a line for each one that needs attention.
 pub fn standings(machine: Machine, is_chosen: fn(Name) -> Bool) -> Report {
-  // The exit code is 1 exactly when a chosen benchmark has an alarm, and isn't 0 for a likely one.
+  // The exit code is 1 exactly when a chosen benchmark has an alarm.
   claim (result.outcome.exit_code == 1) == any benchmark, history in machine.benchmarks {
     is_chosen(benchmark) and history.finding() is some(:slower)
   }
 
-  claim every benchmark, history in machine.benchmarks {
-    if is_chosen(benchmark) and history.finding() is some(:likely_slower) {
-      result.outcome.exit_code != 0
-    }
+  // It's 0 exactly when none of them has any sign of a slowdown.
+  claim (result.outcome.exit_code == 0) == every benchmark, history in machine.benchmarks {
+    not is_chosen(benchmark) or history.finding() is none | some(:steady | :maybe_faster)
   }
 
   var rows: List<List<Text>> = [
