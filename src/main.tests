@@ -238,6 +238,44 @@ test "a history that was saved before there were ceilings keeps its alarm" with 
   })
 }
 
+// This has a rerun, a reference of each cause, and an alarm against the last of them.
+const full_history = """
+  \{"name":"ci","benchmarks":\{"sort":\{"builds":[
+    \{"name":"b1","first_run":[999,1000,1001]},\{"name":"b2","first_run":[999,1000,1001]},
+    \{"name":"b3","first_run":[999,1000,1001]},\{"name":"b4","first_run":[999,1000,1001]},
+    \{"name":"b5","first_run":[999,1000,1001]},\{"name":"b6","first_run":[799,800,801]},
+    \{"name":"b7","first_run":[799,800,801]},\{"name":"b8","first_run":[799,800,801]},
+    \{"name":"b9","first_run":[799,800,801]},\{"name":"b10","first_run":[799,800,801]},
+    \{"name":"b11","first_run":[899,900,901]},\{"name":"b12","first_run":[899,900,901]},
+    \{"name":"b13","first_run":[899,900,901]},\{"name":"b14","first_run":[989,990,991]},
+    \{"name":"b15","first_run":[989,990,991]},
+    \{"name":"b16","first_run":[989,990,991],"reruns":[[990,990,991]]}
+  ],"references":[
+    \{"level":1000,"builds_seen":5,"cause":"first","ceiling":1001},
+    \{"level":800,"builds_seen":10,"cause":"improved","ceiling":801},
+    \{"level":900,"builds_seen":13,"ceiling":901,"cause":\{"accepted":\{"reason":"safer",
+      "slowdown":\{"level":900,"shape":"step","first_build":"b11","last_build":"b11"}}}}
+  ],"noise":1000,"noise_ceiling":1200}}}
+  """
+
+// A thorough run damages the file, and checks that no command panics.
+test "each command reads a history that has every part" with scenarios {
+  scenarios.run(main, autostart: false, files: [(".creepwatch/ci.json", full_history)], () => {
+    expect_ending(
+      run_command("check"),
+      1,
+      "sort: 0.900ns -> 0.990ns (+10.0%), a step at build b14. Fix it, or accept it.",
+    )
+    expect_ending(
+      run_command("history sort -m ci"),
+      0,
+      "after b13: reference raised, 0.800ns -> 0.900ns (+12.5%), for a step at build b11: safer",
+    )
+    expect run_command("record -m ci -b b17", input: "sort 1ns 1ns 1ns").exit_code == 1
+    expect run_command("accept sort -m ci -r why").exit_code == 0
+  })
+}
+
 test "history lists each build once, and each reference with its reason" with scenarios {
   with_tool(() => {
     _ = record_builds(1, anchor + [120, 120, 120])
