@@ -16,9 +16,15 @@ change.
 - **Can one timing be the last straw?** Any limit has some timing that tips it, so rules 2 and 3 are
   read as a margin: a stray never raises an alarm for a slowdown that isn't there without it, and
   never confirms an improvement unless five builds show it without the stray. It can still decide
-  whether those five are enough, or move a new or
-  accepted level as far as the next build's median. If that improvement is then lost, the alarm
-  stands.
+  whether those five are enough, and if that improvement is then lost, the alarm stands.
+- **May a stray shift a new reference?** It can move one as far as the next build's median, and
+  builds in between are then "slower?" until that's accepted. Setting each reference at its ceiling
+  would avoid most of that, but would make references slower than the builds that they came from.
+- **Should a slowdown that stays "slower?" become an alarm in the end?** It doesn't, since a
+  reference's ceiling never falls. With few, noisy timings a real slowdown can exit with 3 for ever.
+- **Is a run with exactly the same timings a retry, or a new measurement?** A retry, so it's ignored.
+  With a coarse timer it may have been real, and then one stray decides whether a whole run counts.
+  Telling them apart would take a name for each run.
 - **What about a slowdown in a benchmark's first builds?** There's no reference to compare it with
   yet, so one that covers most of the first five builds becomes part of the first reference.
 
@@ -36,7 +42,6 @@ change.
   are skipped.
 - A timing needs a unit, is kept to the picosecond, and is from 0.001ns to about 106 days. Input
   with any mistake is refused whole, including a timing of zero.
-- A run with exactly the same timings as an earlier one of that build is ignored, so a retry is safe.
 - The median of an even number of timings is the faster of the middle two.
 - Benchmark and build names are single printable words. A machine's name is ASCII letters, digits,
   `.`, `_` and `-`, and doesn't begin with `.`.

@@ -85,9 +85,9 @@ mean by over 2% as well.
 - If one of them lowers the reference, then five of the last six builds are over two deviations
   faster than its old reference in the other too, by that one's own noise.
 - Those two proofs follow the histories from their first build, through each record and accept. They
-  stop once one has a new reference that the other doesn't. So a stray can still decide
-  whether five fast builds are enough, and can shift a new level among the builds that it's made
-  from. NOTES.md has that as an open question.
+  stop once one has a new reference that the other doesn't, or ignores a repeated run that the other
+  keeps. So a stray can still decide whether five fast builds are enough, and can shift a new level
+  among the builds that it's made from. NOTES.md has those as open questions.
 
 **Builds**
 - After a record, each benchmark in the input has its run under that build, and the other benchmarks
@@ -105,7 +105,7 @@ mean by over 2% as well.
   benchmarks and combining machines are only tested.
 
 **Saving**
-- A file is only ever written by the library's all-or-nothing update, once for each change.
+- A file is only ever written by the library's all-or-nothing update, at most once for each change.
 
 ## What's checked at run time
 A reason can't be blank. A history file is refused if it belongs to another machine, if it lists a
