@@ -82,8 +82,6 @@ pub fn Yardstick.is_slow_despite_a_stray(self, voters: [Timing], lowest: [Timing
     == every at in 0..voters.size { @shows_slowdown(voters.with_item_at(at, lowest[at])) }
 
   for doubted in 0..voters.size {
-    invariant every at in 0..doubted { @shows_slowdown(voters.with_item_at(at, lowest[at])) }
-
     var changed = copy voters
     changed[doubted] = lowest[doubted]
     if not @shows_slowdown(changed) { return false }

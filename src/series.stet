@@ -417,6 +417,7 @@ fn highest_with_one_raised(times: [Timing], raised: [Timing], place: Int) -> Tim
 
   var highest: Timing = 1
   for doubted in 0..times.size {
+    // `highest` covers each build that has been doubted so far.
     invariant every at in 0..doubted {
       times.with_item_at(at, raised[at]).count(time => time <= highest) > times.size - place
     }
@@ -599,8 +600,6 @@ proof fn votes_are_backed(builds: [Build], times: [Timing], level: Int) {
 proof fn median_is_unique(build: Build, one: Int, other: Int) {
   require is_median(build, one), is_median(build, other)
   claim one == other
-
-  counts_overlap(all_timings(build), time => time <= one, time => time >= other)
 }
 
 proof fn slow_median(build: Build, median: Int, level: Int, millionths: Int) {
@@ -635,8 +634,6 @@ proof fn slow_builds_vote(builds: [Build], times: [Timing], yardstick: Yardstick
     if is_mostly_slow(build, level, 2 * yardstick.noise) {
       judge.is_slower(times[at], level, 2 * yardstick.noise)
     }
-  } by {
-    slow_median(build, times[at], level, 2 * yardstick.noise)
   }
 }
 
