@@ -16,7 +16,8 @@ change.
 - **Can one timing be the last straw?** Any limit has some timing that tips it, so rules 2 and 3 are
   read as a margin: a stray never raises an alarm for a slowdown that isn't there without it, and
   never confirms an improvement unless five builds show it without the stray. It can still decide
-  whether those five are enough, and if that improvement is then lost, the alarm stands.
+  whether those five are enough, and if that improvement is then lost, the alarm stands. It can also
+  hide the first good build after a slowdown.
 - **May a stray shift a new reference?** It can move one as far as the next build's median, and
   builds in between are then "slower?" until that's accepted. Setting each reference at its ceiling
   would avoid most of that, but would make references slower than the builds that they came from.

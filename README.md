@@ -46,8 +46,8 @@ The history is in .creepwatch/MACHINE.json, or in the folder that `--data` names
 - **The first reference** is the median of the first five builds.
 - **Noise** is a standard deviation, learned from the last 40 builds. A change of up to 2% is always
   ignored, but small changes add up against the reference.
-- **The ceilings** are the most that the noise and the reference could be if any one timing were
-  different. Where no one timing could move them, they're the noise and the reference themselves.
+- **The ceilings** are limits on how high the noise and the reference could be if any one timing
+  were different. They're near the noise and the reference, unless builds are few or erratic.
 - **A slowdown** is named when 3 of the last 4 builds are over three deviations slower than the
   reference, or 8 of the last 10 are over two, and the latest is over two. It's confirmed, as an
   alarm, if that also holds by the ceilings, and no one timing is the deciding vote.
@@ -73,7 +73,7 @@ mean by over 2% as well.
 - A reference that recording sets is the median of the last five builds, and three of them have each
   matched or beaten it with two timings. It's lowered exactly when all five came after the old one,
   and are over two deviations faster, by the noise's ceiling, and either each has a fast timing to
-  spare or the same is true of the build before them.
+  spare or a sixth build before them qualifies too.
 
 **Stray timings**
 - A slowdown takes three of the last ten builds, all since the reference was set, that each have two
