@@ -1,34 +1,5 @@
 # Notes
 
-## Open questions about the spec
-The spec is a short brief. These are the readings that were chosen, which the owner may want to
-change.
-
-- **Is "another measurement" the same build again, or the next one?** Either. More timings of a
-  build sharpen its one median, and can clear a doubt. Only further builds can confirm a change,
-  since each build contributes once. So a slowdown in the very last build stays "unsure".
-- **What order are builds in?** The order in which a benchmark first got timings for them on that
-  machine. Names are never interpreted. An old build that is first measured late, as in a bisection,
-  or a build of another branch, counts as the newest, so record those in another history folder.
-- **May a slowdown be accepted before it's confirmed?** Only once it's named, as "slower?", which
-  takes three slow builds. Any earlier, one disturbed run would set the reference. "slower?" can last
-  for ever, when a slowdown is right at the limit, so accepting has to be able to end it.
-- **Can one timing be the last straw?** Any limit has some timing that tips it, so rules 2 and 3 are
-  read as a margin: a stray never raises an alarm for a slowdown that isn't there without it, and
-  never confirms an improvement unless five builds show it without the stray. It can still decide
-  whether those five are enough, and if that improvement is then lost, the alarm stands. It can also
-  hide the first good build after a slowdown.
-- **May a stray shift a new reference?** It can move one as far as the next build's median, and
-  builds in between are then "slower?" until that's accepted. Setting each reference at its ceiling
-  would avoid most of that, but would make references slower than the builds that they came from.
-- **Should a slowdown that stays "slower?" become an alarm in the end?** It doesn't, since a
-  reference's ceiling never falls. With few, noisy timings a real slowdown can exit with 3 for ever.
-- **Is a run with exactly the same timings a retry, or a new measurement?** A retry, so it's ignored.
-  With a coarse timer it may have been real, and then one stray decides whether a whole run counts.
-  Telling them apart would take a name for each run.
-- **What about a slowdown in a benchmark's first builds?** There's no reference to compare it with
-  yet, so one that covers most of the first five builds becomes part of the first reference.
-
 ## Rules that must always hold
 1. The reference never gets slower unless I accept the slowdown, with a written reason.
 2. One stray timing never raises an alarm.
@@ -46,6 +17,15 @@ change.
 - The median of an even number of timings is the faster of the middle two.
 - Benchmark and build names are single printable words. A machine's name is ASCII letters, digits,
   `.`, `_` and `-`, and doesn't begin with `.`.
+- Builds are in the order in which a benchmark first got timings for them on that machine. Names are
+  never interpreted. An old build that is first measured late, as in a bisection, or a build of
+  another branch, counts as the newest, so record those in another history folder.
+- Another measurement can be of the same build or the next. More timings of a build sharpen its one
+  median, and can clear a doubt. Only further builds can confirm a change, so a slowdown in the very
+  last build stays "unsure".
+- A run with exactly the same timings as one that its build has is a retry, and is ignored. With a
+  coarse timer it may have been real, and then one stray decides whether a whole run counts.
+- A slowdown that covers most of a benchmark's first five builds becomes part of its first reference.
 - Only builds after a reference was set can confirm a change from it. Measuring the builds that it
   was made from again doesn't move it.
 - The noise is relearned when a new build arrives, from the builds before it. While there's any sign
@@ -53,6 +33,16 @@ change.
 - The noise's ceiling is relearned with it, unless there's an alarm, or a sign of a slowdown that
   remains when each build is forgiven one timing. The ceilings aren't printed. A noise or a
   reference that was saved without a ceiling is its own.
+- A file's noise is taken on trust, so editing it can silence an alarm.
+- Any limit has some timing that tips it, so rules 2 and 3 are a margin: a stray never raises an
+  alarm for a slowdown that isn't there without it, and never confirms an improvement unless five
+  builds show it without the stray. It can still decide whether those five are enough, and if that
+  improvement is then lost, the alarm stands. It can also hide the first good build after a slowdown.
+- A stray can shift a new reference as far as the next build's median. Builds in between are then
+  "slower?" until that's accepted.
+- "slower?" never becomes an alarm just by lasting, since one stray timing could then raise it. A
+  reference's ceiling never falls, so with few, noisy timings a real slowdown can exit with 3 for ever.
+- A slowdown can be accepted once it's named, as "slower?" or SLOWER, which takes three slow builds.
 - A history file that lists a build twice is refused by every command, until it's mended by hand.
 - A slowdown's level, which `accept` makes the reference, is the median of the slow builds among the
   last five. So it can lag a drift, and a drift that goes on raises a new alarm.

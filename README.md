@@ -41,6 +41,9 @@ The history is in .creepwatch/MACHINE.json, or in the folder that `--data` names
 | 3 | slower? | A slowdown is likely, but one timing could change that. Measure on, or accept it. |
 | 2 | | The command line, the input or the history has a mistake, or can't be read or written. |
 
+A CI job shouldn't ignore exit 3. "slower?" never becomes an alarm just by lasting, so a real
+slowdown can stay there until it's fixed or accepted.
+
 ## How it decides
 - **A build** counts as the median of its timings. Recording it again adds to those timings.
 - **The first reference** is the median of the first five builds.
@@ -87,7 +90,7 @@ mean by over 2% as well.
 - Those two proofs follow the histories from their first build, through each record and accept. They
   stop once one has a new reference that the other doesn't, or ignores a repeated run that the other
   keeps. So a stray can still decide whether five fast builds are enough, and can shift a new level
-  among the builds that it's made from. NOTES.md has those as open questions.
+  among the builds that it's made from.
 
 **Builds**
 - After a record, each benchmark in the input has its run under that build, and the other benchmarks
