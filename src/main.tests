@@ -238,6 +238,82 @@ test "a history that was saved before there were ceilings keeps its alarm" with 
   })
 }
 
+// Writes a history of `sort` with these runs, in tenths of a millisecond, and its other fields.
+fn write_history(runs: [[Int; 3]], fields: Str) {
+  builds = List.filled_by(runs.size, at => {
+    timings = runs[at].map(time => time * 100_000_000)
+    "\{\"name\":\"b{at + 1}\",\"first_run\":{timings}}"
+  })
+
+  write_file(
+    ".creepwatch/ci.json",
+    `{"name":"ci","benchmarks":{"sort":{"builds":[` + builds.join(",") + "],{fields}}}}",
+  )
+}
+
+// About 30% slower from b6 on, in 2% of noise.
+const early_step: List<[Int; 3]> = [
+  [983, 986, 1014],
+  [1061, 980, 1044],
+  [994, 1011, 998],
+  [1003, 1036, 980],
+  [941, 995, 960],
+  [1306, 1307, 1367],
+  [1202, 1247, 1216],
+  [1316, 1294, 1362],
+  [1302, 1331, 1335],
+  [1284, 1349, 1394],
+  [1283, 1262, 1286],
+  [1339, 1264, 1295],
+  [1354, 1316, 1295],
+  [1313, 1334, 1330],
+  [1268, 1301, 1309],
+  [1289, 1279, 1272],
+  [1262, 1266, 1270],
+  [1339, 1279, 1262],
+  [1279, 1335, 1306],
+  [1281, 1227, 1307],
+  [1317, 1232, 1268],
+  [1237, 1311, 1262],
+  [1358, 1370, 1388],
+  [1326, 1317, 1375],
+  [1303, 1217, 1265],
+  [1260, 1233, 1232],
+  [1348, 1347, 1344],
+  [1310, 1232, 1365],
+  [1277, 1237, 1286],
+  [1356, 1313, 1341],
+  [1245, 1184, 1186],
+  [1242, 1199, 1279],
+  [1286, 1317, 1302],
+  [1151, 1209, 1189],
+  [1262, 1237, 1317],
+  [1295, 1254, 1209],
+  [1351, 1296, 1381],
+  [1327, 1310, 1312],
+  [1344, 1202, 1330],
+]
+
+test "a large step has its alarm, though the noise's ceiling was saved high" with scenarios {
+  with_tool(() => {
+    fields = """
+      "references":[\{"level":99800000000,"builds_seen":5,"cause":"first","ceiling":100300000000}],
+      "noise":21420,"noise_ceiling":99635
+      """
+    write_history(early_step, fields)
+    stdout = """
+      machine ci
+      benchmark  build   median  reference  change  noise  verdict
+      sort       b40    123.8ms    99.80ms  +24.0%   2.1%  SLOWER
+
+      sort: 99.80ms -> 131.2ms (+31.5%), a step at build b6. Fix it, or accept it.
+
+      """
+    expect run_command("record -m ci -b b40", input: "sort 132.0ms 119.4ms 123.8ms\n")
+      == CommandResult { exit_code: 1, stdout }
+  })
+}
+
 // This has a rerun, a reference of each cause, and an alarm against the last of them.
 const full_history = """
   \{"name":"ci","benchmarks":\{"sort":\{"builds":[
