@@ -313,6 +313,10 @@ fn Series.add_build(edit self, take build: Build) {
 fn Series.next_noise(self) -> Learned {
   require not @references.is_empty()
 
+  // The ceiling is never wider than the last builds call for, and never widens during an alarm.
+  claim result.ceiling <= learn_noise(@builds).ceiling
+  claim if @finding() is some(:slower) { result.ceiling <= max(@noise, @noise_ceiling) }
+
   (some(yardsticks), some(finding)) =
     (@yardsticks(), @finding_by_medians()) else panic("there's a reference")
   learned = learn_noise(@builds)

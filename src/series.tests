@@ -291,6 +291,27 @@ test "a creep of 0.1% a build in 1% of noise is caught within 70 builds" {
   expect alarms.count(number => 20 < number <= 90) >= 97
 }
 
+// A build is up to 3% off this time, and each of its three timings up to 3% off the build.
+fn bounded_run(edit rng: random.Rng, nanoseconds: Int) -> Run {
+  level = nanoseconds * (970 + rng.below(61))
+  List.filled_by(3, _ => level * (970 + rng.below(61)) / 1000)
+}
+
+// With few builds the noise's ceiling is wide, so an early step may only be "slower?" at first.
+test "a lasting step of 20% or more keeps its alarm, however early it came" {
+  set_time_limit(120s)
+  start = each(6, 8, 12, 21)
+  var rng = random.new(start)
+  for _ in 0..100 {
+    slow = 1200 + rng.below(100)
+    var history = Series.new()
+    for number in 1..=60 {
+      add_run(edit history, bounded_run(edit rng, if number < start { 1000 } else { slow }))
+      if number > 30 { expect history.finding() == :slower }
+    }
+  }
+}
+
 test "a slowdown that's erratic isn't learned as noise" {
   var history = anchored([]), rng = random.new(7)
   for _ in 0..100 { add_builds(edit history, [1100 + rng.below(2000)]) }
