@@ -30,9 +30,10 @@
   was made from again doesn't move it.
 - The noise is relearned when a new build arrives, from the builds before it. While there's any sign
   of a slowdown it can only fall. It's widened while there are few builds, and for a coarse timer.
-- The noise's ceiling is relearned with it, unless there's an alarm, or a sign of a slowdown that
-  remains when each build is forgiven one timing. The ceilings aren't printed. A noise or a
-  reference that was saved without a ceiling is its own.
+- The noise's ceiling is relearned with it. While there's an alarm, or a sign of a slowdown that
+  remains when each build is forgiven one timing, it becomes the lower of the old ceiling and the
+  relearned one. The ceilings aren't printed. A noise or a reference that was saved without a ceiling
+  is its own.
 - A file's noise is taken on trust, so editing it can silence an alarm.
 - Any limit has some timing that tips it, so rules 2 and 3 are a margin: a stray never raises an
   alarm for a slowdown that isn't there without it, and never confirms an improvement unless five

@@ -102,7 +102,8 @@ mean by over 2% as well.
   the last eight over two, all since the reference was set, then a slowdown is named. It's an alarm
   if they're that slow by the ceilings too, and either the build before them is as well or each has
   a slow timing to spare. That the noise and the ceilings aren't too large is only tested.
-- The noise doesn't rise while there's any sign of a slowdown.
+- The noise doesn't rise while there's any sign of a slowdown. Its ceiling doesn't rise during an
+  alarm, and a new build never leaves it higher than if it were learned afresh.
 - A machine's report has the exit code 1 exactly when one of its benchmarks has an alarm, and 0
   exactly when none is SLOWER, "slower?" or "unsure". What makes one unsure, choosing the
   benchmarks and combining machines are only tested.
@@ -120,6 +121,8 @@ the ceilings in a file are taken on trust.
 - That the noise is a good estimate and its ceiling is near it, the rules when some of the builds
   aren't slow (3 of 4, and 8 of 10), and the range of builds. In seeded trials, noise alone names a
   slowdown in at most 3 of 100 histories of 100 builds.
+- That a large step keeps its alarm. In seeded trials with about 2% of noise, a step of 20% to 30% is
+  SLOWER at every build from b31 to b60. While builds are few, it may go back to "slower?".
 - Reading timings, passing them and the history between the commands and the file, and the output.
 - That a save is all or nothing through kills, power cuts and failing disks, and that commands can
   run at the same time.

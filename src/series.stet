@@ -309,7 +309,7 @@ fn Series.add_build(edit self, take build: Build) {
 // The noise only rises while it's calm, so that a slowdown that's erratic can't be explained away.
 //
 // A stray timing can itself end the calm. So the ceiling is relearned whenever it could have been
-// calm without one, and the noise always falls with the estimate, to stay under that ceiling.
+// calm without one. Otherwise it can only fall, and the noise falls too, to stay under it.
 fn Series.next_noise(self) -> Learned {
   require not @references.is_empty()
 
@@ -323,7 +323,11 @@ fn Series.next_noise(self) -> Learned {
   could_be_calm = finding is not :slower and @is_calm_at_best(yardsticks.lenient)
   Learned {
     estimate: if finding.is_calm() { learned.estimate } else { min(@noise, learned.estimate) },
-    ceiling: if could_be_calm { learned.ceiling } else { yardsticks.lenient.noise },
+    ceiling: if could_be_calm {
+      learned.ceiling
+    } else {
+      min(yardsticks.lenient.noise, learned.ceiling)
+    },
   }
 }
 
