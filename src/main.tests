@@ -314,6 +314,53 @@ test "a large step has its alarm, though the noise's ceiling was saved high" wit
   })
 }
 
+// Five builds at 100ms and five at 120ms, each with a cold timing.
+fn write_cold_step() {
+  fields = """
+    "references":[\{"level":100100000000,"builds_seen":5,"cause":"first","ceiling":100100000000}],
+    "noise":1877,"noise_ceiling":2682
+    """
+  write_history(List.filled(5, [1000, 1001, 1500]) + List.filled(5, [1200, 1201, 1800]), fields)
+}
+
+test "a reason that nobody can read is refused, and one in any script is taken" with scenarios {
+  with_tool(() => {
+    write_cold_step()
+    before = saved()
+    unreadable = each("\u{200b}", "\u{7}", "\u{3164}", "\u{301}", "...", "\u{b2}")
+    refused = run_command("accept sort -m ci -r '{unreadable}'")
+    expect (refused.exit_code, refused.stdout) == (2, "") and refused.stderr.contains("reason")
+    expect saved() == before
+
+    stdout = "sort: reference raised, 100.1ms -> 120.1ms (+20.0%), for a step at build b6: 安定化\n"
+    expect run_command("accept sort -m ci -r 安定化") == CommandResult { stdout }
+  })
+}
+
+// Steps to 120ms, which was accepted with a zero-width space as its reason, and then to 150ms.
+fn write_unreadable_acceptance() {
+  fields = """
+    "references":[\{"level":100000000000,"builds_seen":5,"cause":"first","ceiling":100000000000},
+      \{"level":120000000000,"builds_seen":8,"ceiling":120000000000,"cause":\{"accepted":\{
+        "reason":"\u{200b}",
+        "slowdown":\{"level":120000000000,"shape":"step","first_build":"b6","last_build":"b6"}}}}],
+    "noise":0,"noise_ceiling":0
+    """
+  runs = List.filled(5, [1000; 3]) + List.filled(3, [1200; 3]) + List.filled(3, [1500; 3])
+  write_history(runs, fields)
+}
+
+test "a history that has a reason that nobody can read still opens" with scenarios {
+  with_tool(() => {
+    write_unreadable_acceptance()
+    expect run_command("check").exit_code == 1
+    expect run_command("history sort -m ci").exit_code == 0
+    expect run_command("record -m ci -b b12", input: "sort 150ms 150ms 150ms").exit_code == 1
+    expect run_command("accept sort -m ci -r why").exit_code == 0
+    expect saved()?.contains("\u{200b}") == true
+  })
+}
+
 // This has a rerun, a reference of each cause, and an alarm against the last of them.
 const full_history = """
   \{"name":"ci","benchmarks":\{"sort":\{"builds":[
