@@ -469,6 +469,11 @@ pub fn Series.accept(edit self, reason: Reason) {
       and added.ceiling == (old self).highest_slow_level()
   }
 
+  // The reference only gets slower with a reason that has a letter or a digit.
+  claim if succeeds {
+    reason.char_list().any(c => unicode.is_letter(c) or unicode.is_digit(c))
+  }
+
   slowdown = @slowdown() else fail NoSlowdown {}
   level = slowdown.level
   cause = Cause.accepted(Acceptance { reason, slowdown })
