@@ -1,7 +1,8 @@
 # Notes
 
 ## Rules that must always hold
-1. The reference never gets slower unless I accept the slowdown, with a written reason.
+1. The reference never gets slower unless I accept the slowdown, with a written reason. A new
+   reason has at least one letter or decimal digit, in any script.
 2. One stray timing never raises an alarm.
 3. One stray timing never tightens the reference.
 4. A build counts once on a machine, however often I record it.
@@ -47,6 +48,9 @@
 - A history file that lists a build twice is refused by every command, until it's mended by hand.
 - A slowdown's level, which `accept` makes the reference, is the median of the slow builds among the
   last five. So it can lag a drift, and a drift that goes on raises a new alarm.
+- `accept` refuses a reason that has no letter or digit with exit 2, and changes nothing. The
+  invisible fillers that Unicode calls letters, such as U+3164, don't count. A history that already
+  has such a reason still opens.
 - `accept` with several benchmarks accepts all of them or none.
 - `record` reports only the benchmarks in its input, each as of its latest build. `check` also
   reports those that are no longer measured, so name the ones that you want.

@@ -69,7 +69,8 @@ mean by over 2% as well.
 
 **The reference**
 - Recording never makes a reference slower. Every rise of a reference has an acceptance with its
-  reason, and no command but `accept` calls the code that accepts.
+  reason, and no command but `accept` calls the code that accepts. That code only succeeds with a
+  reason that has a letter or a digit.
 - Accepting a benchmark succeeds exactly when it has a slowdown to name. It sets the median of those
   of the last five builds, since the reference was set, that are over two deviations slower. It
   changes no build and no other benchmark.
@@ -112,9 +113,9 @@ mean by over 2% as well.
 - A file is only ever written by the library's all-or-nothing update, at most once for each change.
 
 ## What's checked at run time
-A reason can't be blank. A history file is refused if it belongs to another machine, if it lists a
-build of a benchmark more than once, or if its reference rises without an acceptance. The noise and
-the ceilings in a file are taken on trust.
+A new reason must have a letter or a digit, and a saved one can't be blank. A history file is refused
+if it belongs to another machine, if it lists a build of a benchmark more than once, or if its
+reference rises without an acceptance. The noise and the ceilings in a file are taken on trust.
 
 ## What's only tested
 - That machines don't affect each other. Each has its own file, and is judged by itself.

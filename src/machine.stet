@@ -2,7 +2,7 @@
 import json { Json }
 import ./name { MachineName, Name }
 import ./run { Run }
-import ./series { Reason, Series }
+import ./series { NewReason, Series }
 
 pub type Machine { pub readonly name: MachineName, pub readonly benchmarks: Map<Name, Series> }
 
@@ -51,7 +51,7 @@ pub fn Machine.record(edit self, build: Name, runs: Map<Name, Run>) {
   }
 }
 
-pub fn Machine.accept(edit self, benchmark: Name, reason: Reason) {
+pub fn Machine.accept(edit self, benchmark: Name, reason: NewReason) {
   claim @name == old @name
   claim every other, was in old @benchmarks { other == benchmark or @benchmarks.get(other) == was }
   claim succeeds == ((old @benchmarks).get(benchmark) is some(was) and was.slowdown() is not none)

@@ -6,7 +6,7 @@ import ./input
 import ./machine
 import ./name { MachineName, Name }
 import ./report
-import ./series { Reason }
+import ./series { NewReason }
 import ./store
 
 // Keeps benchmark history for each machine, and catches sudden slowdowns and slow creep.
@@ -38,7 +38,7 @@ data Check {
 
 data Accept {
   machine: MachineName,  // the machine that got slower
-  reason: Reason,        // why the slowdown is acceptable
+  reason: NewReason,     // why the slowdown is acceptable
 }
 
 data History {

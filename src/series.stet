@@ -37,7 +37,15 @@ fn Build.highest_median(self) -> Timing {
 // A slowdown, and the range of builds that it came from.
 pub data Slowdown { level: Timing, shape: Shape, first_build: Name, last_build: Name }
 
+// A saved reason may be unreadable, since earlier versions took any that wasn't blank.
 pub type Reason = Text where not unicode.trim(it).is_empty(), "can't be blank"
+
+pub type NewReason = Reason where it.char_list().any(is_readable), "must have a letter or a digit"
+
+// Unicode counts a few invisible fillers, such as U+3164, among the letters.
+fn is_readable(c: Char) -> Bool {
+  (unicode.is_letter(c) or unicode.is_digit(c)) and not unicode.is_default_ignorable(c)
+}
 
 pub data Acceptance { reason: Reason, slowdown: Slowdown }
 
@@ -454,7 +462,7 @@ fn nth_slowest(times: [Timing], place: Int) -> Timing {
 }
 
 // Makes the present slowdown's level the reference.
-pub fn Series.accept(edit self, reason: Reason) {
+pub fn Series.accept(edit self, reason: NewReason) {
   claim succeeds == ((old self).finding() is some(:likely_slower | :slower))
   claim if fails { self == old self }
   claim @builds == old @builds
@@ -471,7 +479,8 @@ pub fn Series.accept(edit self, reason: Reason) {
 
   // The reference only gets slower with a reason that has a letter or a digit.
   claim if succeeds {
-    reason.char_list().any(c => unicode.is_letter(c) or unicode.is_digit(c))
+    @references.last()?.cause is some(:accepted(acceptance))
+      and acceptance.reason.char_list().any(c => unicode.is_letter(c) or unicode.is_digit(c))
   }
 
   slowdown = @slowdown() else fail NoSlowdown {}

@@ -207,6 +207,11 @@ test "an accepted level that no one timing could move is its own ceiling" {
   expect history.finding() == :slower
 }
 
+test "one letter or decimal digit, in any script, makes a reason" {
+  expect NewReason.of(each("x", "#7", "é", "ж", "安", "\u{663}", "\u{200b}ok")) is not none
+  expect NewReason.of(each("", " ", "?!", "\u{2163}", "\u{1f600}", "\u{115f}\u{ffa0}")) is none
+}
+
 test "only a confirmed slowdown can be accepted" {
   var history = if each(true, false) { anchored([1200, 1200]) } else { Series.new() }
   expect history.accept("too soon") fails NoSlowdown {}

@@ -411,7 +411,7 @@ pub fn accepting_keeps_a_stray_covered(
   clean: Series,
   disturbed: Series,
   stray: Stray,
-  reason: Reason,
+  reason: NewReason,
 ) -> ProofOnly<Bool> {
   proved require are_twins(clean, disturbed, stray), disturbed.covers(clean)
   claim result
