@@ -437,6 +437,25 @@ test "a record that's sent again changes nothing" with scenarios {
   })
 }
 
+test "a repeated run is said to be ignored, and gets the same answer" with scenarios {
+  with_tool(() => {
+    write_unreadable_acceptance()
+    stdout = """
+      machine ci
+      benchmark  build   median  reference  change  noise  verdict
+      sort       b12    120.0ms    120.0ms    0.0%   0.0%  unsure
+
+      sort: was slower, and may be fixed. Measure the next build.
+
+      """
+    expect record_builds(12, [120]) == CommandResult { exit_code: 3, stdout }
+    before = saved()
+    expect record_builds(12, [120])
+      == CommandResult { exit_code: 3, stdout, stderr: "creepwatch: ignored 1 repeated run\n" }
+    expect saved() == before
+  })
+}
+
 test "input with a mistake is refused whole" with scenarios {
   with_tool(() => {
     expect run_command("record -m ci -b b1", input: "sort 1s 1s 1s\nscan 1s 1s")
