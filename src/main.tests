@@ -456,6 +456,36 @@ test "a repeated run is said to be ignored, and gets the same answer" with scena
   })
 }
 
+// There are few of each, so that runs often meet. A benchmark may be left out of a record.
+type Few = u8 where it < 2
+data Sending { machine: Few, build: Few, times: [Few?; 3] }
+
+test "every run is either kept or said to be ignored" (sendings: List<Sending>) with scenarios {
+  with_tool(() => {
+    var sent = Set<Text>()
+    for sending in sendings {
+      var input = "", repeats = 0
+      for benchmark, time in sending.times {
+        some(extra) = time else continue
+        line = "n{benchmark} 1ms 2ms {3 + extra}ms\n"
+        input.add(line)
+        if not sent.add("m{sending.machine} b{sending.build} {line}") { repeats += 1 }
+      }
+
+      expect run_command("record -m m{sending.machine} -b b{sending.build}", input).stderr
+        == match repeats {
+          0 if input.is_empty() => "creepwatch: the input has no timings\n"
+          0 => ""
+          1 => "creepwatch: ignored 1 repeated run\n"
+          else => "creepwatch: ignored {repeats} repeated runs\n"
+        }
+    }
+
+    histories = (saved("m0") else "") + (saved("m1") else "")
+    expect histories.count("[1000000000,") == sent.size
+  })
+}
+
 test "input with a mistake is refused whole" with scenarios {
   with_tool(() => {
     expect run_command("record -m ci -b b1", input: "sort 1s 1s 1s\nscan 1s 1s")
