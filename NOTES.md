@@ -26,6 +26,9 @@
   last build stays "unsure".
 - A run with exactly the same timings as one that its build has is a retry, and is ignored. With a
   coarse timer it may have been real, and then one stray decides whether a whole run counts.
+- A `record` that ignores runs writes one line on standard error, such as `creepwatch: ignored 1
+  repeated run` or `creepwatch: ignored 2 repeated runs`, counting benchmarks. Its output and exit
+  code are as usual. One that ignores none, or fails, writes no such line.
 - A slowdown that covers most of a benchmark's first five builds becomes part of its first reference.
 - Only builds after a reference was set can confirm a change from it. Measuring the builds that it
   was made from again doesn't move it.

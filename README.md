@@ -45,7 +45,8 @@ A CI job shouldn't ignore exit 3. "slower?" never becomes an alarm just by lasti
 slowdown can stay there until it's fixed or accepted.
 
 ## How it decides
-- **A build** counts as the median of its timings. Recording it again adds to those timings.
+- **A build** counts as the median of its timings. Recording it again adds to those timings. A run
+  that it has already is ignored as a retry, and `record` says so on standard error.
 - **The first reference** is the median of the first five builds.
 - **Noise** is a standard deviation, learned from the last 40 builds. A change of up to 2% is always
   ignored, but small changes add up against the reference.
@@ -124,7 +125,8 @@ reference rises without an acceptance. The noise and the ceilings in a file are 
   slowdown in at most 3 of 100 histories of 100 builds.
 - That a large step keeps its alarm. In seeded trials with about 2% of noise, a step of 20% to 30% is
   SLOWER at every build from b31 to b60. While builds are few, it may go back to "slower?".
-- Reading timings, passing them and the history between the commands and the file, and the output.
+- Reading timings, passing them and the history between the commands and the file, and the output,
+  including the count of ignored runs.
 - That a save is all or nothing through kills, power cuts and failing disks, and that commands can
   run at the same time.
 - Size. A history of two million timings is 33 MB, and a record on it takes about 0.2 s and 170 MB.

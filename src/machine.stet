@@ -21,6 +21,13 @@ pub fn Machine.new(machine_name: MachineName) -> Machine {
   Machine { name: machine_name, benchmarks: Map() }
 }
 
+// How many of these runs `record` would ignore, because it has them already.
+pub fn Machine.count_retries(self, build: Name, runs: Map<Name, Run>) -> Int {
+  runs.count((benchmark, timings) => {
+    @benchmarks.get(benchmark) is some(history) and history.has_run(build, timings)
+  })
+}
+
 pub fn Machine.record(edit self, build: Name, runs: Map<Name, Run>) {
   claim @name == old @name
   claim every benchmark, was in old @benchmarks {

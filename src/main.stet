@@ -58,9 +58,21 @@ claim never uses files except [files.read, io.make_folders, io.update]
 
 fn record(folder: Path, file: Path?, options: Record) -> u8 {
   runs = input.parse(io.reader_or_stdin(file).read_all())
-  saved = store.change(folder, options.machine, (edit found) => found.record(options.build, runs))
+  (saved, retries) = store.change(folder, options.machine, (edit found) => {
+    count = found.count_retries(options.build, runs)
+    found.record(options.build, runs)
+    count
+  })
+
   standings = report.standings(saved, benchmark => runs.has(benchmark))
   io.write_stdout(standings.text)
+
+  // This comes last, so that a record that fails doesn't say it.
+  if retries > 0 {
+    noun = if retries == 1 { "run" } else { "runs" }
+    io.print_error("creepwatch: ignored {retries} repeated {noun}")
+  }
+
   standings.outcome.exit_code
 }
 
@@ -84,7 +96,7 @@ fn check(folder: Path, benchmarks: [Name], options: Check) -> u8 {
 
 fn accept(folder: Path, benchmarks: Set<Name>, options: Accept) -> u8 {
   _ = store.load(folder, options.machine)  // A change would start a history for an unknown machine.
-  saved = store.change(folder, options.machine, (edit found) => {
+  (saved, _) = store.change(folder, options.machine, (edit found) => {
     for benchmark in benchmarks { found.accept(benchmark, options.reason) }
   })
 

@@ -432,7 +432,8 @@ test "a record that's sent again changes nothing" with scenarios {
     first = run_command("record timings -m ci -b b1")
     before = saved()
     expect first.exit_code == 0 and before is not none
-    expect run_command("record timings -m ci -b b1") == first
+    expect run_command("record timings -m ci -b b1")
+      == CommandResult { ..first, stderr: "creepwatch: ignored 1 repeated run\n" }
     expect saved() == before
   })
 }

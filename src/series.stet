@@ -16,6 +16,8 @@ pub data Build { name: Name, first_run: Run, reruns: List<Run> = [] }
 
 pub fn Build.timings(self) -> Run { @first_run + @reruns.flat_map(rerun => rerun) }
 
+fn Build.has_run(self, timings: Run) -> Bool { timings == @first_run or @reruns.has(timings) }
+
 pub fn Build.median(self) -> Timing {
   claim is_median(self, result)
 
@@ -225,6 +227,11 @@ fn timings_of(builds: [Build]) -> List<Run> {
   builds.map(build => build.timings())
 }
 
+// True if the build of this name has this run already, so that recording it would be a retry.
+pub fn Series.has_run(self, build_name: Name, timings: Run) -> Bool {
+  @builds.first_where(build => build.name == build_name) is some(build) and build.has_run(timings)
+}
+
 // Adds a run to the build of this name, which becomes the latest if it's new.
 pub fn Series.record(edit self, build_name: Name, timings: Run) {
   // Recording never makes the reference slower, and never rewrites an earlier one.
@@ -273,6 +280,9 @@ pub fn Series.record(edit self, build_name: Name, timings: Run) {
   claim every build in @builds[old @builds.size..] { runs_of(build) == [timings] }
   claim @keeps_runs_of(old self)
 
+  // A run is ignored exactly when it's counted as a retry.
+  claim (@builds == old @builds) == (old self).has_run(build_name, timings)
+
   // Only a new build changes the noise, which doesn't rise while there's any sign of a slowdown.
   claim if (old self).finding() is some(finding) and not finding.is_calm() { @noise <= old @noise }
   claim if @builds.size == old @builds.size or @builds.size < reference_builds {
@@ -291,7 +301,7 @@ pub fn Series.record(edit self, build_name: Name, timings: Run) {
 
   if @builds.find_where(build => build.name == build_name) is some(at) {
     edit build = @builds[at]
-    if timings != build.first_run { _ = build.reruns.push_unique(timings) }
+    if not build.has_run(timings) { build.reruns.push(timings) }
   } else {
     @add_build(Build { name: build_name, first_run: timings })
   }

@@ -38,15 +38,16 @@ pub fn load(folder: Path, machine_name: MachineName) -> Machine {
   decode(machine_name, saved)
 }
 
-// Applies a change, all or nothing, while other runs wait. Returns what was saved.
-pub fn change<E>(
+// Applies a change, all or nothing, while other runs wait. Returns what was saved, and what `apply`
+// returned for it.
+pub fn change<R, E>(
   folder: Path,
   machine_name: MachineName,
-  apply: readonly fn(edit Machine) fails E,
-) -> Machine {
+  apply: readonly fn(edit Machine) -> R fails E,
+) -> (Machine, R) {
   claim io.update.calls.size <= 1
 
-  var changed = Machine.new(machine_name)
+  var changed = Machine.new(machine_name), answer: R? = none
   io.make_folders(folder)
   io.update(file_of(folder, machine_name), contents => {
     changed = if contents is some(saved) {
@@ -55,11 +56,11 @@ pub fn change<E>(
       Machine.new(machine_name)
     }
 
-    apply(edit changed)
+    answer = some(apply(edit changed))
     (json.encode(changed) + "\n").into_bytes()
   })
 
-  changed
+  (changed, answer else panic("an update calls its function"))
 }
 
 fn file_of(folder: Path, machine_name: MachineName) -> Path { "{folder}/{machine_name}.json" }

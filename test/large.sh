@@ -39,3 +39,6 @@ awk 'BEGIN {
 "$PROGRAM" record in -m wide -b b1 > out
 [ "$(grep -c learning out)" = 50001 ]
 grep -q '^long  *b1  *250.0us' out
+"$PROGRAM" record in -m wide -b b1 > again 2> err
+cmp out again
+[ "$(cat err)" = 'creepwatch: ignored 50001 repeated runs' ]

@@ -38,11 +38,19 @@ expect_text out 'now stable'
 expect_exit 2 "$PROGRAM" record missing -m ci -b b9
 expect_text err 'no such file or folder'
 
-# Twenty processes record ten builds at once. Each build is kept, and only once.
+# A retry is said to be ignored, unless the record fails, as it does when its output is lost.
+record 0 b8 120.3
+[ "$(cat err)" = 'creepwatch: ignored 1 repeated run' ]
+expect_exit 2 sh -c '"$0" record in -m ci -b b8 > /dev/full' "$PROGRAM"
+[ "$(grep -c ignored err)" = 0 ]
+
+# Twenty processes record ten builds at once. Each build is kept, and only once, so ten say that
+# they ignored a run.
 for build in 0 1 2 3 4 5 6 7 8 9; do
-  "$PROGRAM" record in -m busy -b "b$build" > /dev/null &
-  "$PROGRAM" record in -m busy -b "b$build" > /dev/null &
+  "$PROGRAM" record in -m busy -b "b$build" > /dev/null 2>> retries &
+  "$PROGRAM" record in -m busy -b "b$build" > /dev/null 2>> retries &
 done
 wait
+[ "$(grep -cx 'creepwatch: ignored 1 repeated run' retries)" = 10 ]
 expect_exit 0 "$PROGRAM" history sort -m busy
 [ "$(grep -c '^b[0-9]  *3 ' out)" = 10 ]
