@@ -20,7 +20,7 @@ type Command =
   | record(file: cli.FileOrDash?, Record)
   // judge what has been recorded, for these benchmarks or all
   | check(benchmarks: List<Name>, Check)
-  // make confirmed slowdowns the new references
+  // make slowdowns marked SLOWER or "slower?" the new references
   | accept(benchmarks: SomeNames, Accept)
   // list a benchmark's builds, and each change of its reference
   | history(benchmark: Name, History)

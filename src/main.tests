@@ -104,6 +104,13 @@ test "a slowdown that one timing could change is named, and can be accepted" wit
   })
 }
 
+test "the help says which slowdowns can be accepted" with scenarios {
+  with_tool(() => {
+    expect run_command(each("--help", "accept --help")).stdout
+      .contains(`marked SLOWER or "slower?"`)
+  })
+}
+
 test "an improvement is announced once" with scenarios {
   with_tool(() => {
     expect record_builds(1, anchor + [80, 80, 80, 80]).stdout.ends_with("faster?\n")
