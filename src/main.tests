@@ -344,6 +344,36 @@ test "a reason that nobody can read is refused, and one in any script is taken" 
   })
 }
 
+test "after an acceptance, a further step raises an alarm despite cold timings" with scenarios {
+  with_tool(() => {
+    write_cold_step()
+    expect run_command("accept sort -m ci -r why").exit_code == 0
+    input = "sort 150ms 150.1ms 225ms\n"
+    for (build, noise) in [("b11", "0.2%"), ("b12", "0.1%")] {
+      doubt = """
+        machine ci
+        benchmark  build   median  reference  change  noise  verdict
+        sort       {build}    150.1ms    120.1ms  +25.0%   {noise}  unsure
+
+        sort: may be slower. Measure {build} again, or the next build.
+
+        """
+      expect run_command("record -m ci -b {build}", input)
+        == CommandResult { exit_code: 3, stdout: doubt }
+    }
+
+    stdout = """
+      machine ci
+      benchmark  build   median  reference  change  noise  verdict
+      sort       b13    150.1ms    120.1ms  +25.0%   0.1%  SLOWER
+
+      sort: 120.1ms -> 150.1ms (+25.0%), a step at build b11. Fix it, or accept it.
+
+      """
+    expect run_command("record -m ci -b b13", input) == CommandResult { exit_code: 1, stdout }
+  })
+}
+
 // Steps to 120ms, which was accepted with a zero-width space as its reason, and then to 150ms.
 fn write_unreadable_acceptance() {
   fields = """

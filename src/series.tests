@@ -207,6 +207,36 @@ test "an accepted level that no one timing could move is its own ceiling" {
   expect history.finding() == :slower
 }
 
+// Each run has two timings within 0.5% of this time, and a cold one that's up to 11 times as slow.
+fn add_cold_builds(edit history: Series, edit rng: random.Rng, count: Int, nanoseconds: Int) {
+  for _ in 0..count {
+    var timings: Run = List.filled_by(3, _ => nanoseconds * (995 + rng.below(11)))
+    timings[rng.below(3)] = nanoseconds * (1100 + rng.below(9900))
+    add_run(edit history, timings)
+  }
+}
+
+test "cold timings don't hide a step from any kind of reference" (seed: u16) {
+  var rng = random.new(seed), history = Series.new()
+  match each("first", "improved", "accepted") {
+    "first" => add_cold_builds(edit history, edit rng, 10, 1000)
+    "improved" => {
+      add_cold_builds(edit history, edit rng, 10, 1200)
+      add_cold_builds(edit history, edit rng, 6, 1000)
+      expect history.references[1].cause is :improved
+    }
+    else => {
+      add_cold_builds(edit history, edit rng, 10, 800)
+      add_cold_builds(edit history, edit rng, 3 + rng.below(4), 1000)
+      history.accept("checks bounds")
+    }
+  }
+
+  add_cold_builds(edit history, edit rng, rng.below(4), 1000)
+  add_cold_builds(edit history, edit rng, 3, 1100 + rng.below(200))
+  expect history.finding() == :slower
+}
+
 test "one letter or decimal digit, in any script, makes a reason" {
   expect NewReason.of(each("x", "#7", "é", "ж", "安", "\u{663}", "\u{200b}ok")) is not none
   expect NewReason.of(each("", " ", "?!", "\u{2163}", "\u{1f600}", "\u{115f}\u{ffa0}")) is none
