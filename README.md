@@ -79,6 +79,10 @@ mean by over 2% as well.
   matched or beaten it with two timings. It's lowered exactly when all five came after the old one,
   and are over two deviations faster, by the noise's ceiling, and either each has a fast timing to
   spare or a sixth build before them qualifies too.
+- No new reference has a ceiling that's too high. For a first or an improved one, changing one timing
+  could take three of its five builds up to the ceiling. For an accepted one that's two of the last
+  five builds, or three if four of them are slow by the ceilings with a timing to spare. Accepting
+  changes neither the noise nor its ceiling.
 
 **Stray timings**
 - A slowdown takes three of the last ten builds, all since the reference was set, that each have two
@@ -103,7 +107,7 @@ mean by over 2% as well.
 - If most timings in each of the last three builds are over three deviations slower, or in each of
   the last eight over two, all since the reference was set, then a slowdown is named. It's an alarm
   if they're that slow by the ceilings too, and either the build before them is as well or each has
-  a slow timing to spare. That the noise and the ceilings aren't too large is only tested.
+  a slow timing to spare. That the noise and its ceiling aren't too large is only tested.
 - The noise doesn't rise while there's any sign of a slowdown. Its ceiling doesn't rise during an
   alarm, and a new build never leaves it higher than if it were learned afresh.
 - A machine's report has the exit code 1 exactly when one of its benchmarks has an alarm, and 0

@@ -409,7 +409,10 @@ fn reference_from(builds: [Build], take cause: Cause) -> Reference {
 fn highest_level(basis: [Build]) -> Timing {
   require basis.size == reference_builds
 
-  highest_with_one_raised(medians(basis), highest_medians(basis), 3)
+  // It's no higher than that, or it would hide slowdowns.
+  claim is_within_a_stray(basis, 3, result)
+
+  highest_in_place(basis, 3)
 }
 
 // The same for a slowdown's level, which is the median of the slow ones among the last five builds.
@@ -417,14 +420,29 @@ fn highest_level(basis: [Build]) -> Timing {
 fn Series.highest_slow_level(self) -> Timing {
   require not @references.is_empty()
 
+  // One timing could take two of those builds this high, or three if four are surely slow.
+  spec last_five = @recent_builds().last_items(5)
+  claim is_within_a_stray(last_five, 2, result)
+  claim if surely_slow_count(last_five, @level_ceiling(), max(@noise, @noise_ceiling)) >= 4 {
+    is_within_a_stray(last_five, 3, result)
+  }
+
   yardsticks = @yardsticks() else panic("there's a reference")
   basis = @voting_builds().last_items(reference_builds)
-  surely_slow = yardsticks.lenient.slow_count(lowest_medians(basis))
-  highest_with_one_raised(
-    medians(basis),
-    highest_medians(basis),
-    if surely_slow >= 4 { 3 } else { 2 },
-  )
+  lowest = lowest_medians(basis)
+  proof surely_slow_builds_are_counted(basis, lowest, yardsticks.lenient)
+  highest_in_place(basis, if yardsticks.lenient.slow_count(lowest) >= 4 { 3 } else { 2 })
+}
+
+// Returns the most that the median in this place could be if any one timing were replaced.
+fn highest_in_place(builds: [Build], place: Int) -> Timing {
+  require 1 <= place <= builds.size
+  claim is_within_a_stray(builds, place, result)
+
+  (times, raised) = (medians(builds), highest_medians(builds))
+  highest = highest_with_one_raised(times, raised, place)
+  proof raised_builds_reach(builds, times, raised, highest)
+  highest
 }
 
 fn highest_medians(builds: [Build]) -> List<Timing> {
@@ -441,11 +459,19 @@ fn highest_with_one_raised(times: [Timing], raised: [Timing], place: Int) -> Tim
     times.with_item_at(at, raised[at]).count(time => time <= result) > times.size - place
   }
 
+  claim any at in 0..times.size {
+    times.with_item_at(at, raised[at]).count(time => time >= result) >= place
+  }
+
   var highest: Timing = 1
   for doubted in 0..times.size {
     // `highest` covers each build that has been doubted so far.
     invariant every at in 0..doubted {
       times.with_item_at(at, raised[at]).count(time => time <= highest) > times.size - place
+    }
+
+    invariant highest == 1 or any at in 0..doubted {
+      times.with_item_at(at, raised[at]).count(time => time >= highest) >= place
     }
 
     var changed = copy times
@@ -475,7 +501,7 @@ fn nth_slowest(times: [Timing], place: Int) -> Timing {
 pub fn Series.accept(edit self, reason: NewReason) {
   claim succeeds == ((old self).finding() is some(:likely_slower | :slower))
   claim if fails { self == old self }
-  claim @builds == old @builds
+  claim @builds == old @builds and @noise == old @noise and @noise_ceiling == old @noise_ceiling
   claim if succeeds {
     @references.last() is some(added)
       and @references == old @references + [added]
@@ -543,6 +569,22 @@ spec fn is_mostly_slow(build: Build, level: Int, millionths: Int) -> Bool {
 spec fn is_surely_slow(build: Build, level: Int, millionths: Int) -> Bool {
   timings = all_timings(build)
   2 * (timings.count(time => judge.is_slower(time, level, millionths)) - 1) > timings.size
+}
+
+spec fn surely_slow_count(builds: [Build], level: Int, deviation: Int) -> Int {
+  builds.count(build => is_surely_slow(build, level, 2 * deviation))
+}
+
+// `count` of these builds have most of their timings at this level or slower, or would have if just
+// one timing were different.
+spec fn is_within_a_stray(builds: [Build], count: Int, level: Int) -> Bool {
+  builds.count(build => reaches(build, level, 0)) >= count - 1
+    and builds.count(build => reaches(build, level, 1)) >= count
+}
+
+spec fn reaches(build: Build, level: Int, strays: Int) -> Bool {
+  timings = all_timings(build)
+  2 * (timings.count(time => time >= level) + strays) > timings.size
 }
 
 // Five fast builds since the reference, that each have a fast timing to spare, or else six.
@@ -715,6 +757,49 @@ proof fn all_are_slow_alike(
   } by {
     slow_median(build, times[at], level, millionths)
     slow_lowest_median(build, lowest[at], level, millionths)
+  }
+}
+
+proof fn surely_slow_builds_are_counted(builds: [Build], lowest: [Timing], yardstick: Yardstick) {
+  require lowest.size == builds.size <= judge.max_voters
+  require every at, build in builds { is_beside_median(build, -1, lowest[at]) }
+  claim surely_slow_count(builds, yardstick.reference, yardstick.noise)
+    <= yardstick.slow_count(lowest)
+
+  if builds.size > 0 {
+    last = builds.size - 1
+    slow_lowest_median(builds[last], lowest[last], yardstick.reference, 2 * yardstick.noise)
+    surely_slow_builds_are_counted(builds[..last], lowest[..last], yardstick)
+  }
+}
+
+proof fn medians_reach(build: Build, median: Int, highest: Int, level: Int) {
+  require is_median(build, median), is_beside_median(build, 1, highest)
+  claim reaches(build, level, 0) == (median >= level)
+  claim reaches(build, level, 1) == (highest >= level)
+
+  spec timings = all_timings(build)
+  prove timings.count(time => time >= level) + timings.count(time => time < level) == timings.size
+  prove if highest >= level {
+    timings.count(time => time < level) <= timings.count(time => time < highest)
+  }
+}
+
+proof fn raised_builds_reach(builds: [Build], times: [Timing], raised: [Timing], level: Int) {
+  require are_medians(builds, times), raised.size == builds.size
+  require every at, build in builds { is_beside_median(build, 1, raised[at]) }
+
+  spec reaching = times.count(time => time >= level)
+  spec nearly = builds.count(build => reaches(build, level, 1))
+  claim builds.count(build => reaches(build, level, 0)) == reaching <= nearly
+  claim every at in 0..times.size {
+    if times[at] < level <= raised[at] { reaching < nearly }
+  }
+
+  if builds.size > 0 {
+    last = builds.size - 1
+    medians_reach(builds[last], times[last], raised[last], level)
+    raised_builds_reach(builds[..last], times[..last], raised[..last], level)
   }
 }
 
