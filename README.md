@@ -113,6 +113,8 @@ mean by over 2% as well.
 - A machine's report has the exit code 1 exactly when one of its benchmarks has an alarm, and 0
   exactly when none is SLOWER, "slower?" or "unsure". What makes one unsure, choosing the
   benchmarks and combining machines are only tested.
+- The verdict in the row of a benchmark that has a reference is one that the table above gives for
+  its exit code. "learning" and the printing of the rows are only tested.
 
 **Saving**
 - A file is only ever written by the library's all-or-nothing update, at most once for each change.

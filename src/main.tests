@@ -144,6 +144,44 @@ test "check judges each machine by its own history, and exits with the worst" wi
   })
 }
 
+// The exit code that README.md's table gives for the worst verdict that was printed.
+fn documented_exit_code(stdout: Str) -> Int {
+  rows = stdout.lines().map(line => line.words().list()).filter(words => words.first() == "sort")
+  verdicts = rows.map(words => words[6])
+  expect not verdicts.is_empty()
+  if verdicts.has("SLOWER") { return 1 }
+  if verdicts.has("unsure") or verdicts.has("slower?") { return 3 }
+  expect verdicts.all(verdict => verdict is "learning" | "steady" | "faster?")
+  0
+}
+
+table Pace    | timings: Str {
+  usual       | "100ms 100ms 100ms"
+  fast        | "80ms 80ms 80ms"
+  slow        | "120ms 120ms 120ms"
+  barely_slow | "100ms 120.001ms 130ms"
+}
+
+// Each stretch is a few builds at one pace, so that slowdowns come and go.
+data Stretch { machine: Few, pace: Pace, builds: u8 }
+
+test "the printed verdicts agree with the exit code" (stretches: [Stretch; 5]) with scenarios {
+  set_time_limit(120s)
+  with_tool(() => {
+    _ = record_builds(1, anchor[..4], machine: "m0")
+    _ = record_builds(1, anchor, machine: "m1")
+    for at, stretch in stretches {
+      for build in 0..=stretch.builds % 4 {
+        input = "sort {stretch.pace.timings}"
+        recorded = run_command("record -m m{stretch.machine} -b s{at}.{build}", input)
+        checked = run_command("check")
+        expect recorded.exit_code == documented_exit_code(recorded.stdout)
+        expect checked.exit_code == documented_exit_code(checked.stdout)
+      }
+    }
+  })
+}
+
 test "check can be limited to some benchmarks" with scenarios {
   with_tool(() => {
     _ = record_builds(1, anchor + [120, 120, 120])

@@ -66,7 +66,21 @@ pub fn standings(machine: Machine, is_chosen: fn(Name) -> Bool) -> Report {
   Report { text: "machine {machine.name}\n{table_text}{gap}{remarks}", outcome }
 }
 
+// This is the table in README.md, for a benchmark that has a reference.
+spec fn is_verdict_for(exit_code: Int, verdict: Str) -> Bool {
+  (exit_code == 0 and (verdict == "steady" or verdict == "faster?"))
+    or (exit_code == 1 and verdict == "SLOWER")
+    or (exit_code == 3 and (verdict == "unsure" or verdict == "slower?"))
+}
+
 fn row(benchmark: Name, history: Series) -> List<Text> {
+  // The verdict agrees with the exit code, and "slower?" is for a slowdown that can be accepted.
+  claim if history.finding() is some(finding) {
+    result.last() is some(verdict)
+      and is_verdict_for(outcome_of(finding).exit_code, verdict)
+      and (verdict == "slower?") == (finding is :likely_slower)
+  }
+
   latest = history.builds.last() else return [benchmark]
   median = latest.median()
   start: List<Text> = [benchmark, latest.name, timing.format(median)]
