@@ -3,12 +3,15 @@
 ## Rules that must always hold
 1. The reference never gets slower unless I accept the slowdown, with a written reason. A new
    reason has at least one letter or decimal digit, in any script.
-2. One stray timing never raises an alarm.
+2. One stray timing never raises an alarm, whether it's in the history or in a run that's compared.
 3. One stray timing never tightens the reference.
 4. A build counts once on a machine, however often I record it.
 5. Timings from one machine never affect the results of another.
 6. A lasting slowdown is reported, however slowly it crept in, with the builds involved.
 7. A command that fails or is killed never loses or half-writes my history.
+8. `compare` writes nothing to the history folder, and works where that's read-only.
+9. A change is never blamed for a slowdown that its base already had. SLOWER and "slower?" take three
+   runs that are over 2% slower than the base's median.
 
 ## Other rules that a user would notice
 - Lines with the same benchmark name add up to one run. Blank lines and those that begin with `#`
@@ -24,8 +27,8 @@
 - Another measurement can be of the same build or the next. More timings of a build sharpen its one
   median, and can clear a doubt. Only further builds can confirm a change, so a slowdown in the very
   last build stays "unsure".
-- A run with exactly the same timings as one that its build has is a retry, and is ignored. With a
-  coarse timer it may have been real, and then one stray decides whether a whole run counts.
+- A recorded run with exactly the same timings as one that its build has is a retry, and is ignored.
+  With a coarse timer it may have been real, and then one stray decides whether a whole run counts.
 - A `record` that ignores runs writes one line on standard error, such as `creepwatch: ignored 1
   repeated run` or `creepwatch: ignored 2 repeated runs`, counting benchmarks. Its output and exit
   code are as usual. One that ignores none, or fails, writes no such line.
@@ -43,6 +46,7 @@
   alarm for a slowdown that isn't there without it, and never confirms an improvement unless five
   builds show it without the stray. It can still decide whether those five are enough, and if that
   improvement is then lost, the alarm stands. It can also hide the first good build after a slowdown.
+  `compare` has the same margin, so a stray can make a change "slower?" or "unsure".
 - A stray can shift a new reference as far as the next build's median. Builds in between are then
   "slower?" until that's accepted.
 - "slower?" never becomes an alarm just by lasting, since one stray timing could then raise it. A
@@ -59,3 +63,13 @@
   reports those that are no longer measured, so name the ones that you want.
 - `check` fails with 2 for a folder, machine or benchmark that has no history. Otherwise its exit
   code is the worst verdict's, where an alarm is worse than a doubt.
+- `compare` has a row for each benchmark in its files, sorted by the code points of the name. Its
+  remarks are in the same order. A row that's "learning" or "no base" shows no base, changes or noise.
+- A benchmark that the machine has never recorded is "learning (0 of 5)" in `compare`. One that's
+  learning is never "no base".
+- A base's median is of all the timings that it has today, including reruns.
+- `compare` fails with 2, and prints no table, if the machine's history is missing or refused, if
+  `record` would refuse a file, if a file name or `-` is written twice, or if no benchmark of the
+  machine has any build that `--base` names. A `--base` may be repeated or unknown.
+- File names are compared as they're written, so `a` and `./a` are two runs, as a copy would be.
+- `compare` reads its files in the order of their names, and names the first one that it refuses.
