@@ -1,5 +1,5 @@
 // The history of one benchmark on one machine.
-part proofs/strays
+part base, proofs/strays
 
 import json { Json }
 import unicode
@@ -108,11 +108,12 @@ pub fn Series.yardstick(self) -> Yardstick? {
   Yardstick { reference: (try @references.last()).level, noise: @noise }
 }
 
+fn Series.yardsticks(self) -> Yardsticks? { @yardsticks_for(try @references.last()) }
+
 // A history that was saved before there were ceilings has none.
-fn Series.yardsticks(self) -> Yardsticks? {
-  reference = try @references.last()
+fn Series.yardsticks_for(self, reference: Reference) -> Yardsticks {
   Yardsticks {
-    usual: try @yardstick(),
+    usual: Yardstick { reference: reference.level, noise: @noise },
     lenient: Yardstick {
       reference: max(reference.level, reference.ceiling else reference.level),
       noise: max(@noise, @noise_ceiling),
