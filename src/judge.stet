@@ -45,7 +45,7 @@ pub fn Yardstick.is_slow(self, median: Timing, rule: Rule) -> Bool {
   exceeds(median, @reference, @tolerance(rule))
 }
 
-fn Yardstick.is_fast(self, median: Timing, rule: Rule) -> Bool {
+pub fn Yardstick.is_fast(self, median: Timing, rule: Rule) -> Bool {
   exceeds(@reference, median, @tolerance(rule))
 }
 

@@ -1,0 +1,76 @@
+// Judges a change that isn't in the history, by comparing runs of it with its base.
+import ./judge { Finding, Yardstick, Yardsticks }
+import ./name { Name }
+import ./run { Run }
+import ./series { Base, Series }
+import ./timing { Timing }
+
+// A slowdown takes at least this many slow runs.
+const min_slow_runs = 3
+
+// With this many runs, no more are asked for.
+const enough_runs = 5
+
+// One benchmark's runs, each from a separate measurement.
+pub type Runs = List<Run> where it.size > 0
+
+pub type Verdict =
+  | learning(builds: Size)  // There's no reference yet.
+  | no_base
+  | judged(Base, Finding)
+
+// `history` is none for a benchmark that has never been recorded.
+pub fn verdict(history: read Series?, bases: Set<Name>, runs: Runs) -> Verdict {
+  known = history else return :learning(0)
+  if known.references.is_empty() { return :learning(known.builds.size) }
+
+  base = known.base(bases) else return :no_base
+  :judged(base, finding(base, runs))
+}
+
+fn finding(base: Base, runs: Runs) -> Finding {
+  yardsticks = baseline(base)
+  slow = slow_count(yardsticks.usual, runs)
+  if is_slowdown(slow, runs.size) {
+    is_sure = is_slowdown(slow_count_despite_a_stray(yardsticks.lenient, runs), runs.size)
+    return if is_sure { :slower } else { :likely_slower }
+  }
+
+  if runs.size < enough_runs and 2 * slow >= runs.size { return :maybe_slower }
+
+  at_base = Yardstick { ..yardsticks.usual, reference: base.median }
+  fast = runs.count(timings => at_base.is_fast(run.median(timings), :sharp))
+  if 2 * fast > runs.size { :maybe_faster } else { :steady }
+}
+
+fn is_slowdown(slow: Int, runs: Int) -> Bool { slow >= min_slow_runs and 2 * slow > runs }
+
+// The slower of the base and its reference. So a change isn't blamed for a slowdown that the base
+// already had, or for a base that was fast by luck.
+pub fn baseline(base: Base) -> Yardsticks {
+  (usual, lenient) = (base.yardsticks.usual, base.yardsticks.lenient)
+  Yardsticks {
+    usual: Yardstick { ..usual, reference: max(usual.reference, base.median) },
+    lenient: Yardstick { ..lenient, reference: max(lenient.reference, base.highest_median) },
+  }
+}
+
+pub fn slow_count(yardstick: Yardstick, runs: [Run]) -> Int {
+  runs.count(timings => yardstick.is_slow(run.median(timings), :sharp))
+}
+
+// The fewest runs that are slow, whichever one is forgiven a timing.
+fn slow_count_despite_a_stray(yardstick: Yardstick, runs: [Run]) -> Int {
+  can_lose_one = runs.any(timings => {
+    yardstick.is_slow(run.median(timings), :sharp)
+      and not yardstick.is_slow(run.lowest_median(timings), :sharp)
+  })
+
+  slow_count(yardstick, runs) - Int(can_lose_one)
+}
+
+// True if the base is slow against its own reference.
+pub fn was_already_slower(base: Base) -> Bool { base.yardsticks.usual.is_slow(base.median, :sharp) }
+
+// The median of the runs' medians.
+pub fn median(runs: Runs) -> Timing { run.median(runs.map(timings => run.median(timings))) }
