@@ -2,6 +2,7 @@
 import cli
 import io
 import system
+import ./change { Runs }
 import ./input
 import ./machine
 import ./name { MachineName, Name }
@@ -20,6 +21,8 @@ type Command =
   | record(file: cli.FileOrDash?, Record)
   // judge what has been recorded, for these benchmarks or all
   | check(benchmarks: List<Name>, Check)
+  // judge a change without recording it, from a file of timings for each run
+  | compare(files: List<cli.FileOrDash>, Compare)
   // make slowdowns marked SLOWER or "slower?" the new references
   | accept(benchmarks: SomeNames, Accept)
   // list a benchmark's builds, and each change of its reference
@@ -36,6 +39,12 @@ data Check {
   machine: MachineName?,  // just this machine (default: each in turn)
 }
 
+data Compare {
+  machine: MachineName,  // the machine that ran the benchmarks
+  // the build that the change started from, then any ancestors (default: the latest)
+  bases: List<Name>,
+}
+
 data Accept {
   machine: MachineName,  // the machine that got slower
   reason: NewReason,     // why the slowdown is acceptable
@@ -48,6 +57,7 @@ data History {
 Options is cli.Cli { data as "--data FOLDER", command as "COMMAND" }
 Record is cli.Cli { machine as "-m --machine NAME", build as "-b --build NAME" }
 Check is cli.Cli { machine as "-m --machine NAME" }
+Compare is cli.Cli { machine as "-m --machine NAME", bases as "--base BUILD" }
 Accept is cli.Cli { machine as "-m --machine NAME", reason as "-r --reason TEXT" }
 History is cli.Cli { machine as "-m --machine NAME" }
 
@@ -94,6 +104,33 @@ fn check(folder: Path, benchmarks: [Name], options: Check) -> u8 {
   outcome.exit_code
 }
 
+fn compare(folder: Path, files: [cli.FileOrDash], options: Compare) -> u8 {
+  measured = read_runs(files)
+  saved = store.load(folder, options.machine)
+  comparison = report.comparison(saved, Set.of(options.bases), measured)
+  io.write_stdout(comparison.text)
+  comparison.outcome.exit_code
+}
+
+// Gives each benchmark a run for each file that names it.
+fn read_runs(files: [cli.FileOrDash]) -> Map<Name, Runs> {
+  var measured = Map<Name, Runs>()
+  if files.is_empty() { add_runs(edit measured, none) }
+  for file in files { add_runs(edit measured, file) }
+
+  measured
+}
+
+fn add_runs(edit measured: Map<Name, Runs>, file: read cli.FileOrDash?) {
+  for benchmark, timings in input.parse(io.reader_or_stdin(file?.path()).read_all()) {
+    if edit measured.get(benchmark) is some(runs) {
+      runs.push(timings)
+    } else {
+      measured[benchmark] = [timings]
+    }
+  }
+}
+
 fn accept(folder: Path, benchmarks: Set<Name>, options: Accept) -> u8 {
   _ = store.load(folder, options.machine)  // A change would start a history for an unknown machine.
   (saved, _) = store.change(folder, options.machine, (edit found) => {
@@ -124,6 +161,7 @@ fn run(options: Options) -> u8 {
   match options.command {
     :record(file, details) => record(folder, file?.path(), details)
     :check(benchmarks, details) => check(folder, benchmarks, details)
+    :compare(files, details) => compare(folder, files, details)
     :accept(benchmarks, details) => accept(folder, Set.of(benchmarks), details)
     :history(benchmark, details) => show_history(folder, benchmark, details)
   }

@@ -1,11 +1,12 @@
 // Says where benchmarks stand, in words and as an exit code.
 import printf
 import unicode
+import ./change as proposal { Runs, Verdict }  // Here, a change is a percentage.
 import ./judge { Finding, reference_builds }
 import ./machine { Machine }
 import ./name { Name }
-import ./noise
-import ./series { Series, Slowdown }
+import ./noise { Noise }
+import ./series { Base, Series, Slowdown }
 import ./timing { Timing }
 
 // These are in order, so that the worst of several is the last.
@@ -62,8 +63,12 @@ pub fn standings(machine: Machine, is_chosen: fn(Name) -> Bool) -> Report {
   }
 
   table_text = unicode.format_table(rows, [:left, :left, :right, :right, :right, :right])
+  Report { text: section(machine, table_text, remarks), outcome }
+}
+
+fn section(machine: Machine, table_text: Str, remarks: Str) -> Text {
   gap = if remarks.is_empty() { "" } else { "\n" }
-  Report { text: "machine {machine.name}\n{table_text}{gap}{remarks}", outcome }
+  "machine {machine.name}\n{table_text}{gap}{remarks}"
 }
 
 // This is the table in README.md, for a benchmark that has a reference.
@@ -85,15 +90,19 @@ fn row(benchmark: Name, history: Series) -> List<Text> {
   median = latest.median()
   start: List<Text> = [benchmark, latest.name, timing.format(median)]
   (some(yardstick), some(finding)) = (history.yardstick(), history.finding())
-    else return start + ["-", "-", "-", "learning ({history.builds.size} of {reference_builds})"]
+    else return start + ["-", "-", "-", learning(history.builds.size)]
 
   start + [
     timing.format(yardstick.reference),
     change(yardstick.reference, median),
-    "{(100.0 * noise.as_fraction(yardstick.noise)).to_fixed(1)}%",
+    percentage(yardstick.noise),
     label(finding),
   ]
 }
+
+fn learning(builds: Int) -> Text { "learning ({builds} of {reference_builds})" }
+
+fn percentage(deviation: Noise) -> Text { "{(100.0 * noise.as_fraction(deviation)).to_fixed(1)}%" }
 
 fn remark(history: Series) -> Text? {
   reference = (try history.yardstick()).reference
@@ -127,6 +136,72 @@ fn improvement(history: Series) -> Text? {
   now = try history.references.last()
   if now.cause is not :improved or now.builds_seen < history.builds.size { return none }
   reference_change(history, history.references.size - 1)
+}
+
+// A table of a change's benchmarks, and then a line for each one that needs attention.
+pub fn comparison(machine: Machine, bases: Set<Name>, measured: Map<Name, Runs>) -> Report {
+  var rows: List<List<Text>> = [
+    ["benchmark", "base", "runs", "median", "vs-base", "vs-reference", "noise", "verdict"],
+  ]
+  var remarks = "", outcome = Outcome.fine
+  for benchmark in measured.keys().sorted() {
+    runs = measured[benchmark]
+    verdict = proposal.verdict(machine.benchmarks.get(benchmark), bases, runs)
+    rows.push(comparison_row(benchmark, verdict, runs))
+    if comparison_remark(verdict, runs) is some(text) { remarks.add("{benchmark}: {text}\n") }
+    outcome = outcome.worse(comparison_outcome(verdict))
+  }
+
+  table_text = unicode.format_table(rows, [:left, :left, :right, :right, :right, :right, :right])
+  Report { text: section(machine, table_text, remarks), outcome }
+}
+
+fn comparison_outcome(verdict: Verdict) -> Outcome {
+  match verdict {
+    :learning(_) => :fine
+    :no_base => :measure_again
+    :judged(_, finding) => outcome_of(finding)
+  }
+}
+
+fn comparison_row(benchmark: Name, verdict: Verdict, runs: Runs) -> List<Text> {
+  median = proposal.median(runs)
+  (count, time) = ("{runs.size}", timing.format(median))
+  match verdict {
+    :learning(builds) => [benchmark, "-", count, time, "-", "-", "-", learning(builds)]
+    :no_base => [benchmark, "-", count, time, "-", "-", "-", "no base"]
+    :judged(base, finding) => [
+      benchmark,
+      base.name,
+      count,
+      time,
+      change(base.median, median),
+      change(base.yardsticks.usual.reference, median),
+      percentage(base.yardsticks.usual.noise),
+      label(finding),
+    ]
+  }
+}
+
+fn comparison_remark(verdict: Verdict, runs: Runs) -> Text? {
+  match verdict {
+    :learning(_) => none
+    :no_base => "has none of those builds. Name another base."
+    :judged(base, :slower) => slow_runs(base, runs)
+    :judged(base, :likely_slower) => "{slow_runs(base, runs)} One timing could change that."
+    :judged(_, :maybe_slower | :maybe_fixed) => "may be slower. Measure another run."
+    :judged(base, :steady | :maybe_faster) => if proposal.was_already_slower(base) {
+      "was already slower at {base.name}."
+    } else {
+      none
+    }
+  }
+}
+
+fn slow_runs(base: Base, runs: Runs) -> Text {
+  baseline = proposal.baseline(base).usual
+  slow = proposal.slow_count(baseline, runs)
+  "{shift(baseline.reference, proposal.median(runs))}, slow in {slow} of {runs.size} runs."
 }
 
 // A table of every build against the reference that it met, and then each change of reference.
