@@ -8,17 +8,23 @@ pub type Machine { pub readonly name: MachineName, pub readonly benchmarks: Map<
 
 pub Machine is Json { is_saved = true }
 
-pub type Problem = unknown(Name) | not_slower(Name)
+pub type Problem = unknown(Name) | unknown_builds | not_slower(Name)
 
 pub fn Problem.message(self) -> Text {
   match self {
     :unknown(benchmark) => "nothing has been recorded for the benchmark {benchmark}"
+    :unknown_builds => "nothing has been recorded for any of those builds on this machine"
     :not_slower(benchmark) => "{benchmark} has no confirmed slowdown to accept"
   }
 }
 
 pub fn Machine.new(machine_name: MachineName) -> Machine {
   Machine { name: machine_name, benchmarks: Map() }
+}
+
+// True if some benchmark has timings for one of these builds.
+pub fn Machine.has_any_build(self, names: Set<Name>) -> Bool {
+  @benchmarks.any((_, history) => history.builds.any(build => names.has(build.name)))
 }
 
 // How many of these runs `record` would ignore, because it has them already.

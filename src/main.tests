@@ -469,6 +469,7 @@ test "each command reads a history that has every part" with scenarios {
       0,
       "after b13: reference raised, 0.800ns -> 0.900ns (+12.5%), for a step at build b11: safer",
     )
+    expect run_command("compare -m ci --base b12", input: "sort 1ns 1ns 1ns").exit_code == 3
     expect run_command("record -m ci -b b17", input: "sort 1ns 1ns 1ns").exit_code == 1
     expect run_command("accept sort -m ci -r why").exit_code == 0
   })
@@ -828,5 +829,55 @@ test "compare sorts its rows by code point" with scenarios {
     input = names.reversed().map(benchmark => "{benchmark} 1s 1s 1s\n").join("")
     rows = run_command("compare -m ci", input).stdout.lines()[2..].map(line => "{line.cut(' ').0}")
     expect rows == names.map(benchmark => "{benchmark}")
+  })
+}
+
+test "compare names a file that it refuses, whatever the files' order" with scenarios {
+  with_change(() => {
+    write_file("bad", "sort 100ms 100 100ms\n")
+    write_file("empty", "")
+    expect run_command("compare {each("slow1 bad", "bad empty", "empty bad")} -m ci")
+      == refusal(`bad: line 1: "100" isn't a timing, such as 12.5ms, from 0.001ns to 106 days`)
+    expect run_command("compare slow1 empty -m ci") == refusal("empty: the input has no timings")
+    expect run_command("compare slow1 gone -m ci") == refusal(`"gone": no such file or folder`)
+    expect run_command(each("compare -m ci", "compare slow1 - -m ci"), input: "sort 1s 1s")
+      == refusal("standard input (-): sort has 2 timings, and needs at least 3")
+  })
+}
+
+test "a file that's written twice is refused" with scenarios {
+  with_change(() => {
+    expect run_command("compare slow1 slow2 slow1 -m ci")
+      == refusal("slow1 is named more than once, but is only one run")
+    expect run_command("compare - slow1 - -m ci", input: "sort 1s 1s 1s")
+      == refusal("standard input (-) is named more than once, but is only one run")
+  })
+}
+
+test "bases are refused only if no benchmark of the machine has any" with scenarios {
+  with_change(() => {
+    expect run_command("compare slow1 -m ci --base b15 --base gone")
+      == refusal("nothing has been recorded for any of those builds on this machine")
+
+    // The one benchmark that has this build is still learning, and isn't in the file.
+    _ = run_command("record -m ci -b b15", input: "zip 1s 1s 1s")
+    expect_ending(
+      run_command("compare slow1 -m ci --base b15 --base gone"),
+      3,
+      "sort: has none of those builds. Name another base.",
+    )
+  })
+}
+
+test "compare needs a sound history of its own machine" with scenarios {
+  with_change(() => {
+    expect run_command("compare slow1 -m cj")
+      == refusal("nothing has been recorded for the machine cj")
+    write_file(".creepwatch/cj.json", mixed_history())
+    expect run_command("compare slow1 -m cj")
+      == refusal("cj.json has the history of another machine, ci")
+    write_file(".creepwatch/ci.json", mixed_history().replace(`"b8"`, `"b7"`))
+    expect run_command("compare slow1 -m ci")
+      == refusal("ci.json lists the build b7 of sort more than once")
   })
 }
