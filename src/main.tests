@@ -1,6 +1,10 @@
 // These tests run the real main on a simulated machine.
+import file_details
+import system { Disk, Fs }
+import unix { FileControl, FileInfo }
 import server/scenarios {
-  CommandResult, check_all_or_nothing, check_concurrent, read_file, run_command, write_file,
+  CommandResult, check_all_or_nothing, check_concurrent, main_host, read_file, run_command,
+  write_file,
 }
 
 fn with_tool(scene: fn()) {
@@ -879,5 +883,32 @@ test "compare needs a sound history of its own machine" with scenarios {
     write_file(".creepwatch/ci.json", mixed_history().replace(`"b8"`, `"b7"`))
     expect run_command("compare slow1 -m ci")
       == refusal("ci.json lists the build b7 of sort more than once")
+  })
+}
+
+test "compare tries no change to the disk, and works where the history is read-only"
+    with scenarios {
+  with_change(() => {
+    command = "compare slow1 slow2 slow3 {each("-m ci", "-m cj", "-m ci --data elsewhere")}"
+    changes = main_host().edit_disk(disk => disk.changes_tried)
+    writable = run_command(command)
+    expect main_host().edit_disk(disk => disk.changes_tried) == changes
+
+    main_host().edit_disk(disk => with Fs, Disk, FileInfo, FileControl = edit disk {
+      file_details.chmod(".creepwatch/ci.json", 0o444)
+      file_details.chmod(".creepwatch", 0o555)
+    })
+
+    expect run_command(command) == writable
+    expect run_command("record slow1 -m ci -b b15").exit_code == 2
+  })
+}
+
+test "compare sees all of a record or an acceptance that runs beside it, or none" with scenarios {
+  with_tool(() => {
+    _ = record_builds(1, anchor + [120, 120, 120])
+    other = each("record timings -m ci -b b9", "accept sort -m ci -r why")
+    check_concurrent("compare timings -m ci", other)
+    check_concurrent(other, "compare timings -m ci")
   })
 }
