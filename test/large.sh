@@ -31,6 +31,18 @@ code=0
 "$PROGRAM" history n200 -m ci > out
 [ "$(grep -c '^b[0-9]' out)" = 2001 ]
 
+# A change with 1,000 runs, and 20,000 bases of which only the last was recorded.
+awk 'BEGIN {
+  for (run = 1; run <= 1000; run++) {
+    for (benchmark = 1; benchmark <= 200; benchmark++) print "n" benchmark, "2us 2us 2us" > ("run" run)
+    close("run" run)
+  }
+}'
+code=0
+"$PROGRAM" compare run* -m ci $(seq -f '--base x%g' 19999) --base b1000 > out || code=$?
+[ "$code" = 1 ]
+[ "$(grep -c ': 1.100us -> 2.000us (+81.8%), slow in 1000 of 1000 runs' out)" = 200 ]
+
 # 50,000 benchmarks, and one with 500,000 timings.
 awk 'BEGIN {
   for (benchmark = 1; benchmark <= 50000; benchmark++) print "n" benchmark, "1ms 2ms 3ms"
@@ -42,3 +54,5 @@ grep -q '^long  *b1  *250.0us' out
 "$PROGRAM" record in -m wide -b b1 > again 2> err
 cmp out again
 [ "$(cat err)" = 'creepwatch: ignored 50001 repeated runs' ]
+"$PROGRAM" compare in - -m wide < in > out
+[ "$(grep -c ' 2 .*learning (1 of 5)' out)" = 50001 ]
