@@ -114,11 +114,14 @@ fn check(folder: Path, benchmarks: [Name], options: Check) -> u8 {
 }
 
 fn compare(folder: Path, files: [cli.FileOrDash], options: Compare) -> u8 {
+  // It writes no file, and makes no folder or lock.
+  claim never uses files except [files.read]
+
   measured = read_runs(files)
   saved = store.load(folder, options.machine)
   bases = Set.of(options.bases)
 
-  // A misspelled base mustn't pass for one that has too little history.
+  // A misspelled base is a mistake, which no further run would mend.
   if not bases.is_empty() and not saved.has_any_build(bases) { fail machine.Problem.unknown_builds }
 
   comparison = report.comparison(saved, bases, measured)
