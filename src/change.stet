@@ -1,9 +1,11 @@
 // Judges a change that isn't in the history, by comparing runs of it with its base.
+part proofs/change
+
 import ./judge { Finding, Yardstick, Yardsticks }
 import ./name { Name }
 import ./rank
 import ./run { Run }
-import ./series { Base, Series }
+import ./series { Base, Series, Stray }
 import ./timing { Timing }
 
 // A slowdown takes at least this many slow runs.

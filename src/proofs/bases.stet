@@ -1,0 +1,97 @@
+// Proves that the ceilings cover one stray timing for any base, however old its reference is.
+part of series
+
+// This history has the other's builds, except for the stray. Its references were set after the same
+// builds, and its ceilings are at least the other's references and noise.
+pub spec fn Series.covers_every_base(self, other: Series, stray: Stray) -> Bool {
+  are_twins(other, self, stray)
+    and @covers(other)
+    and have_same_names(other.builds, @builds)
+    and cover_references(@references, other.references)
+}
+
+spec fn have_same_names(builds: [Build], others: [Build]) -> Bool {
+  builds.size == others.size and every at, build in builds { build.name == others[at].name }
+}
+
+spec fn cover_references(references: [Reference], others: [Reference]) -> Bool {
+  references.size == others.size and every at, reference in references {
+    reference.builds_seen == others[at].builds_seen
+      and max(reference.level, reference.ceiling else 0) >= others[at].level
+  }
+}
+
+// This base's ceilings are at least the other's median, reference and noise.
+pub spec fn Base.covers(self, other: Base) -> Bool {
+  @highest_median >= other.median and @yardsticks.lenient.covers(other.yardsticks.usual)
+}
+
+pub fn base_is_covered(clean: Series, disturbed: Series, stray: Stray, names: Set<Name>) {
+  proved require not disturbed.references.is_empty(), disturbed.covers_every_base(clean, stray)
+  proved require clean.has_each_build_once()
+  claim if disturbed.base(names) is some(base) {
+    clean.base(names) is some(other) and base.covers(other)
+  }
+
+  (some(at), some(other_at)) =
+    (disturbed.base_position(names), clean.base_position(names)) else return
+  prove at == other_at
+  (base, other) = (disturbed.base_at(at), clean.base_at(at))
+  proof medians_are_near(
+    clean.builds[at],
+    disturbed.builds[at],
+    if at == stray.build { stray.timing } else { -1 },
+    other.median,
+    1,
+    base.highest_median,
+  )
+}
+
+// What that requires is true of two new histories, and recording and accepting keep it true, for as
+// long as the references are set together.
+pub proof fn new_histories_cover_every_base(stray: Stray) {
+  claim Series.new().covers_every_base(Series.new(), stray) and Series.new().has_each_build_once()
+}
+
+pub fn recording_keeps_every_base_covered(
+  clean: Series,
+  disturbed: Series,
+  stray: Stray,
+  build_name: Name,
+  timings: Run,
+  disturbed_timings: Run,
+) -> ProofOnly<Bool> {
+  proved require disturbed.covers_every_base(clean, stray)
+  claim result
+
+  var next_clean = copy clean, next_disturbed = copy disturbed
+  next_clean.record(build_name, timings)
+  next_disturbed.record(build_name, disturbed_timings)
+  if clean.builds.size >= reference_builds { next_noise_is_covered(clean, disturbed, stray) }
+  if next_clean.builds.size == next_disturbed.builds.size >= reference_builds {
+    learned_noise_is_covered(next_clean.builds, next_disturbed.builds, stray)
+    new_reference_is_covered(next_clean.builds, next_disturbed.builds, stray)
+  }
+
+  proof_only(
+    not differ_by(next_clean.builds, next_disturbed.builds, stray)
+      or next_clean.references.size != next_disturbed.references.size
+      or next_disturbed.covers_every_base(next_clean, stray)
+  )
+}
+
+pub fn accepting_keeps_every_base_covered(
+  clean: Series,
+  disturbed: Series,
+  stray: Stray,
+  reason: NewReason,
+) -> ProofOnly<Bool> {
+  proved require disturbed.covers_every_base(clean, stray)
+  claim result
+
+  var next_clean = copy clean, next_disturbed = copy disturbed
+  next_clean.accept(reason) catch _ { return proof_only(true) }
+  next_disturbed.accept(reason) catch _ { return proof_only(true) }
+  slow_level_is_covered(clean, disturbed, stray)
+  proof_only(next_disturbed.covers_every_base(next_clean, stray))
+}

@@ -1,0 +1,65 @@
+// Proves that one stray timing can't raise an alarm about a change.
+part of change
+
+// Rule 2: if there's an alarm with a stray in the history, in a run or in both, a slowdown is named
+// without it. `run_stray` has the position of its run in place of a build's.
+pub fn alarm_holds_without_a_stray(
+  clean: Series,
+  disturbed: Series,
+  stray: Stray,
+  bases: Set<Name>,
+  runs: Runs,
+  disturbed_runs: Runs,
+  run_stray: Stray,
+) {
+  proved require disturbed.covers_every_base(clean, stray), clean.has_each_build_once()
+  proved require differ_by(runs, disturbed_runs, run_stray)
+  claim if verdict(disturbed, bases, disturbed_runs) is :judged(_, :slower) {
+    verdict(clean, bases, runs) is :judged(_, :likely_slower | :slower)
+  }
+
+  :judged(base, :slower) = verdict(disturbed, bases, disturbed_runs) else return
+  series.base_is_covered(clean, disturbed, stray, bases)
+  other = clean.base(bases) else return
+  proof one_vote_is_lost_at_most(
+    runs,
+    disturbed_runs,
+    run_stray,
+    max(other.yardsticks.usual.reference, other.median),
+    other.yardsticks.usual.noise,
+    max(base.yardsticks.lenient.reference, base.highest_median),
+    base.yardsticks.lenient.noise,
+  )
+}
+
+spec fn differ_by(runs: [Run], others: [Run], stray: Stray) -> Bool {
+  runs.size == others.size and every at in 0..runs.size {
+    run.differ_by_one(runs[at], others[at], if at == stray.build { stray.timing } else { -1 })
+  }
+}
+
+// The runs that are slow by the ceilings are slow without the stray, except perhaps for its own, if
+// that has no timing to spare.
+proof fn one_vote_is_lost_at_most(
+  runs: [Run],
+  others: [Run],
+  stray: Stray,
+  level: Int,
+  deviation: Int,
+  higher: Int,
+  wider: Int,
+) {
+  require differ_by(runs, others, stray), 0 <= level <= higher, 0 <= deviation <= wider
+
+  spec is_deciding = 0 <= stray.build < others.size
+    and is_mostly_slow(others[stray.build], higher, wider, 0)
+    and not is_mostly_slow(others[stray.build], higher, wider, 1)
+  claim slow_runs(runs, level, deviation) + Int(is_deciding) >= slow_runs(others, higher, wider)
+
+  if runs.size > 0 {
+    last = runs.size - 1
+    timing = if last == stray.build { stray.timing } else { -1 }
+    slow_timings_stay_slow(runs[last], others[last], timing, level, deviation, higher, wider)
+    one_vote_is_lost_at_most(runs[..last], others[..last], stray, level, deviation, higher, wider)
+  }
+}
