@@ -140,11 +140,34 @@ fn improvement(history: Series) -> Text? {
 
 // A table of a change's benchmarks, and then a line for each one that needs attention.
 pub fn comparison(machine: Machine, bases: Set<Name>, measured: Map<Name, Runs>) -> Report {
+  // The exit code is 1 exactly when one of them has an alarm.
+  claim (result.outcome.exit_code == 1) == any benchmark, runs in measured {
+    proposal.verdict(machine.benchmarks.get(benchmark), bases, runs) is :judged(_, :slower)
+  }
+
+  // It's 0 exactly when each is learning, or has a base and no sign of a slowdown.
+  claim (result.outcome.exit_code == 0) == every benchmark, runs in measured {
+    proposal.verdict(machine.benchmarks.get(benchmark), bases, runs) is :learning(_)
+      | :judged(_, :steady | :maybe_faster)
+  }
+
   var rows: List<List<Text>> = [
     ["benchmark", "base", "runs", "median", "vs-base", "vs-reference", "noise", "verdict"],
   ]
   var remarks = "", outcome = Outcome.fine
-  for benchmark in measured.keys().sorted() {
+  names = measured.keys().sorted()
+  for at, benchmark in names {
+    invariant (outcome is :alarm) == any done in names[..at] {
+      measured.get(done) is some(runs)
+        and proposal.verdict(machine.benchmarks.get(done), bases, runs) is :judged(_, :slower)
+    }
+
+    invariant (outcome is :fine) == every done in names[..at] {
+      measured.get(done) is some(runs)
+        and proposal.verdict(machine.benchmarks.get(done), bases, runs) is :learning(_)
+          | :judged(_, :steady | :maybe_faster)
+    }
+
     runs = measured[benchmark]
     verdict = proposal.verdict(machine.benchmarks.get(benchmark), bases, runs)
     rows.push(comparison_row(benchmark, verdict, runs))
@@ -165,6 +188,13 @@ fn comparison_outcome(verdict: Verdict) -> Outcome {
 }
 
 fn comparison_row(benchmark: Name, verdict: Verdict, runs: Runs) -> List<Text> {
+  // The verdict agrees with the exit code, and "slower?" is for a slowdown that's likely.
+  claim if verdict is :judged(_, finding) {
+    result.last() is some(word)
+      and is_verdict_for(comparison_outcome(verdict).exit_code, word)
+      and (word == "slower?") == (finding is :likely_slower)
+  }
+
   median = proposal.median(runs)
   (count, time) = ("{runs.size}", timing.format(median))
   match verdict {
