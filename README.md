@@ -44,6 +44,65 @@ The history is in .creepwatch/MACHINE.json, or in the folder that `--data` names
 A CI job shouldn't ignore exit 3. "slower?" never becomes an alarm just by lasting, so a real
 slowdown can stay there until it's fixed or accepted.
 
+## Judging a change before it's merged
+`creepwatch compare [FILE...] -m MACHINE [--base BUILD]...` judges one change against that machine's
+history. It records nothing, so the history folder can be read-only. Each file is a separate
+measurement, in `record`'s format, and gives a run to each benchmark that it names. `-`, or no file,
+is standard input.
+```
+$ creepwatch compare run1 run2 run3 --machine ci --base b14
+machine ci
+benchmark  base  runs   median  vs-base  vs-reference  noise  verdict
+parse      b14      3  12.00ms     0.0%        +20.0%   0.0%  steady
+sort       b14      3  120.0ms   +19.4%        +20.0%   1.7%  SLOWER
+
+parse: was already slower at b14.
+sort: 100.5ms -> 120.0ms (+19.4%), slow in 3 of 3 runs.
+```
+- **The base** is the build that the change started from. Each benchmark takes the first `--base`
+  that it has timings for, so you can list ancestors. With no `--base`, it takes its latest build.
+- **Its reference** is the last one that `history` lists as set after the base or an earlier build,
+  or else its first. Its noise is today's.
+- **The baseline** is the slower of that reference and the base's median. Its ceiling is the slower
+  of the reference's ceiling and the highest that one timing could take the base's median.
+- **A run is slow** if its median is over 2% and over three deviations slower than the baseline.
+- **`median`** is the median of the runs' medians, and `vs-base` and `vs-reference` are its changes.
+
+The first verdict that fits applies. The exit code is the worst verdict's, or 2 for a mistake.
+
+| Verdict | Exit code | When |
+|-|-|-|
+| learning | 0 | The benchmark has no reference yet. |
+| no base | 3 | It has none of the named builds. |
+| SLOWER | 1 | At least three runs, and more than half, are slow. That also holds by the ceilings, whichever one run is forgiven a timing. |
+| slower? | 3 | At least three runs, and more than half, are slow. |
+| unsure | 3 | It has under five runs, and at least half are slow. |
+| faster? | 0 | The base's median is over 2% and over three deviations slower than more than half of the runs' medians. |
+| steady | 0 | Otherwise. |
+
+This CI job adds a run on each exit 3, up to five. It takes builds to be named by their commits, and
+`run_benchmarks` to print the timings.
+```sh
+bases=$(git rev-list --max-count=20 "$(git merge-base origin/main HEAD)" | sed 's/^/--base /')
+runs=
+for number in 1 2 3 4 5; do
+  run_benchmarks > "run$number" || exit 2
+  runs="$runs run$number"
+  code=0
+  creepwatch compare $runs --machine ci $bases || code=$?
+  [ "$code" = 3 ] || break
+done
+exit "$code"
+```
+If it still exits with 3, a benchmark is "slower?" or has no base, and someone should look at it.
+
+`compare` has limits:
+- Small creep is left to `record`. A change that's within 2% or three deviations passes, however
+  many came before it.
+- Undoing an improvement that isn't confirmed yet can pass, since the reference is still the old one.
+- An erratic base can hide a slowdown, if its median came out slow, or keep it at "slower?", if one
+  timing could take it there. Recording another run of the base can settle that.
+
 ## How it decides
 - **A build** counts as the median of its timings. Recording it again adds to those timings. A run
   that it has already is ignored as a retry, and `record` says so on standard error.
@@ -116,6 +175,20 @@ mean by over 2% as well.
 - The verdict in the row of a benchmark that has a reference is one that the table above gives for
   its exit code. "learning" and the printing of the rows are only tested.
 
+**Comparing a change**
+- `compare` uses files only to read them.
+- SLOWER and "slower?" take three runs in which most timings are over 2% slower than the base's
+  median.
+- A benchmark's base, reference, noise and verdict are the ones that are described above.
+- Take two histories as under "Stray timings", and two sets of runs that differ in at most one
+  timing. If a change is SLOWER by one, it's SLOWER or "slower?" by the other, whichever bases are
+  named. That stops where those proofs do, so a stray that decides whether an improvement is
+  confirmed also decides whether undoing it is an alarm.
+- The report has the exit code 1 exactly when a benchmark is SLOWER, and 0 exactly when each is
+  learning, steady or "faster?". In a row that has a base, the verdict is one that goes with its exit
+  code. Gathering the runs from the files, the refusals, the rest of the table and the remarks are
+  only tested.
+
 **Saving**
 - A file is only ever written by the library's all-or-nothing update, at most once for each change.
 
@@ -135,4 +208,7 @@ reference rises without an acceptance. The noise and the ceilings in a file are 
   including the count of ignored runs.
 - That a save is all or nothing through kills, power cuts and failing disks, and that commands can
   run at the same time.
+- That `compare` works on a read-only history, that the order of its files doesn't matter, and the
+  CI job above.
 - Size. A history of two million timings is 33 MB, and a record on it takes about 0.2 s and 170 MB.
+  Comparing 1,000 runs with it, given 20,000 bases, takes about 0.3 s and 120 MB.

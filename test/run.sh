@@ -54,3 +54,33 @@ wait
 [ "$(grep -cx 'creepwatch: ignored 1 repeated run' retries)" = 10 ]
 expect_exit 0 "$PROGRAM" history sort -m busy
 [ "$(grep -c '^b[0-9]  *3 ' out)" = 10 ]
+
+# Runs README.md's CI job on a change whose runs take these milliseconds. Checks its exit code, and
+# that it asks for just those runs.
+sed -n '/^bases=/,/^exit/p' "$(dirname "$0")/../README.md" > job
+ci_job() (
+  creepwatch() { "$PROGRAM" "$@"; }
+  git() { printf 'unmeasured\nb8\n'; }
+  run_benchmarks() { read -r timings <&3 && echo "sort $timings"; }
+  . ./job 3< planned
+)
+
+expect_job() {
+  job_code=$1
+  shift
+  for ms in "$@"; do echo "${ms}ms ${ms}ms ${ms}ms"; done > planned
+  expect_exit "$job_code" ci_job
+  [ "$(grep -c '^machine ci' out)" = $# ]
+}
+
+# One timing could take b8's median to 900ms, so a slowdown is "slower?" until b8 has another run.
+expect_job 3 200 200 200 200 200
+record 0 b8 120.4
+
+cp -R .creepwatch before
+expect_job 1 200 200 200
+expect_job 1 200 120 200 120 200
+expect_job 0 120
+expect_job 0 200 120 120
+expect_job 0 200 120 200 120 120
+diff -r before .creepwatch
