@@ -186,8 +186,8 @@ mean by over 2% as well.
   confirmed also decides whether undoing it is an alarm.
 - The report has the exit code 1 exactly when a benchmark is SLOWER, and 0 exactly when each is
   learning, steady or "faster?". In a row that has a base, the verdict is one that goes with its exit
-  code. Gathering the runs from the files, the refusals, the rest of the table and the remarks are
-  only tested.
+  code. Gathering the runs and the bases from the command line, the refusals, the rest of the table
+  and the remarks are only tested.
 
 **Saving**
 - A file is only ever written by the library's all-or-nothing update, at most once for each change.

@@ -188,8 +188,6 @@ proof fn slow_rank(timings: [Timing], position: Int, value: Int, level: Int, mil
 
   if judge.is_slower(value, level, millionths) {
     prove slow + timings.count(time => time < value) >= timings.size
-  } else {
-    prove slow + timings.count(time => time <= value) <= timings.size
   }
 }
 
@@ -200,27 +198,6 @@ proof fn slow_runs_stay_slow(runs: [Run], level: Int, deviation: Int, higher: In
 
   if runs.size > 0 {
     last = runs.size - 1
-    slow_timings_stay_slow(runs[last], runs[last], -1, level, deviation, higher, wider)
     slow_runs_stay_slow(runs[..last], level, deviation, higher, wider)
-  }
-}
-
-proof fn slow_timings_stay_slow(
-  timings: [Timing],
-  others: [Timing],
-  stray: Int,
-  level: Int,
-  deviation: Int,
-  higher: Int,
-  wider: Int,
-) {
-  require run.differ_by_one(timings, others, stray), 0 <= level <= higher, 0 <= deviation <= wider
-  claim timings.count(time => judge.is_slower(time, level, 3 * deviation))
-      + Int(0 <= stray < timings.size)
-    >= others.count(time => judge.is_slower(time, higher, 3 * wider))
-
-  if timings.size > 0 {
-    last = timings.size - 1
-    slow_timings_stay_slow(timings[..last], others[..last], stray, level, deviation, higher, wider)
   }
 }

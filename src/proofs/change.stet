@@ -63,3 +63,23 @@ proof fn one_vote_is_lost_at_most(
     one_vote_is_lost_at_most(runs[..last], others[..last], stray, level, deviation, higher, wider)
   }
 }
+
+proof fn slow_timings_stay_slow(
+  timings: [Timing],
+  others: [Timing],
+  stray: Int,
+  level: Int,
+  deviation: Int,
+  higher: Int,
+  wider: Int,
+) {
+  require run.differ_by_one(timings, others, stray), 0 <= level <= higher, 0 <= deviation <= wider
+  claim timings.count(time => judge.is_slower(time, level, 3 * deviation))
+      + Int(0 <= stray < timings.size)
+    >= others.count(time => judge.is_slower(time, higher, 3 * wider))
+
+  if timings.size > 0 {
+    last = timings.size - 1
+    slow_timings_stay_slow(timings[..last], others[..last], stray, level, deviation, higher, wider)
+  }
+}
