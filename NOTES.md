@@ -1,5 +1,14 @@
 # Notes
 
+## Open questions
+- Should `record --replace` be able to raise a reference? Its ticket makes the reference the median
+  of its five builds as they now stand, but that can be slower, and rule 1 forbids it. So then the
+  timings are replaced, and the reference and its ceiling stay. A reference that bad timings made too
+  fast is raised by `accept`, once three later builds show it as a slowdown.
+- Is rule 3's margin enough for a corrected reference? It's given the same one as a new reference: a
+  stray can shift it as far as the next build's median, and its ceiling keeps that from raising an
+  alarm. Replacing the stray afterwards doesn't raise it again.
+
 ## Rules that must always hold
 1. The reference never gets slower unless I accept the slowdown, with a written reason. A new
    reason has at least one letter or decimal digit, in any script.
@@ -12,6 +21,9 @@
 8. `compare` writes nothing to the history folder, and works where that's read-only.
 9. A change is never blamed for a slowdown that its base already had. SLOWER and "slower?" take three
    runs that are over 2% slower than the base's median.
+10. After a replace, the build has just the new timings, and every other build has the timings that
+    it had.
+11. Replacing twice with the same input leaves the same history as replacing once.
 
 ## Other rules that a user would notice
 - Lines with the same benchmark name add up to one run. Blank lines and those that begin with `#`
@@ -29,12 +41,18 @@
   last build stays "unsure".
 - A recorded run with exactly the same timings as one that its build has is a retry, and is ignored.
   With a coarse timer it may have been real, and then one stray decides whether a whole run counts.
+  A replacing run is never a retry, and a run that it threw away is new if it's recorded later.
 - A `record` that ignores runs writes one line on standard error, such as `creepwatch: ignored 1
   repeated run` or `creepwatch: ignored 2 repeated runs`, counting benchmarks. Its output and exit
   code are as usual. One that ignores none, or fails, writes no such line.
 - A slowdown that covers most of a benchmark's first five builds becomes part of its first reference.
 - Only builds after a reference was set can confirm a change from it. Measuring the builds that it
-  was made from again doesn't move it.
+  was made from again doesn't move it, unless that's with `--replace`.
+- Replacing one of the five builds that a first or a lowered reference was made from corrects it in
+  place, while it's in force. It becomes their median, counting any reruns that the other four have
+  by now, unless that's slower. Its ceiling is then worked out again, and may rise or fall, even if
+  the level is the same. An improvement is judged after that, against the corrected reference.
+- A replacement doesn't relearn the noise or its ceiling, unless the build is new to the benchmark.
 - The noise is relearned when a new build arrives, from the builds before it. While there's any sign
   of a slowdown it can only fall. It's widened while there are few builds, and for a coarse timer.
 - The noise's ceiling is relearned with it. While there's an alarm, or a sign of a slowdown that
@@ -47,10 +65,11 @@
   builds show it without the stray. It can still decide whether those five are enough, and if that
   improvement is then lost, the alarm stands. It can also hide the first good build after a slowdown.
   `compare` has the same margin, so a stray can make a change "slower?" or "unsure".
-- A stray can shift a new reference as far as the next build's median. Builds in between are then
-  "slower?" until that's accepted.
+- A stray can shift a new or a corrected reference as far as the next build's median. Builds in
+  between are then "slower?" until that's accepted.
 - "slower?" never becomes an alarm just by lasting, since one stray timing could then raise it. A
-  reference's ceiling never falls, so with few, noisy timings a real slowdown can exit with 3 for ever.
+  reference's ceiling only falls when it's corrected, so with few, noisy timings a real slowdown can
+  exit with 3 for ever.
 - A slowdown can be accepted once it's named, as "slower?" or SLOWER, which takes three slow builds.
 - A history file that lists a build twice is refused by every command, until it's mended by hand.
 - A slowdown's level, which `accept` makes the reference, is the median of the slow builds among the
