@@ -64,6 +64,12 @@ pub fn Machine.record(edit self, build: Name, runs: Map<Name, Run>) {
   }
 }
 
+pub fn Machine.replace(edit self, build: Name, runs: Map<Name, Run>) {
+  for benchmark, timings in runs {
+    @benchmarks.get_or_insert(benchmark, Series.new()).replace(build, timings)
+  }
+}
+
 pub fn Machine.accept(edit self, benchmark: Name, reason: NewReason) {
   claim @name == old @name
   claim every other, was in old @benchmarks { other == benchmark or @benchmarks.get(other) == was }

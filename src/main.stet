@@ -33,6 +33,7 @@ type SomeNames = List<Name> where it.size > 0
 data Record {
   machine: MachineName,  // the machine that ran the benchmarks
   build: Name,           // the build that was measured, such as a commit
+  replace: Bool,         // discard the build's earlier timings, for the benchmarks in the input
 }
 
 data Check {
@@ -78,6 +79,11 @@ claim never uses files except [files.read, io.make_folders, io.update]
 fn record(folder: Path, file: Path?, options: Record) -> u8 {
   runs = input.parse(io.reader_or_stdin(file).read_all())
   (saved, retries) = store.change(folder, options.machine, (edit found) => {
+    if options.replace {
+      found.replace(options.build, runs)
+      return 0  // A replacing run is never a retry.
+    }
+
     count = found.count_retries(options.build, runs)
     found.record(options.build, runs)
     count

@@ -912,3 +912,87 @@ test "compare sees all of a record or an acceptance that runs beside it, or none
     check_concurrent(other, "compare timings -m ci")
   })
 }
+
+// Writes a history that has just `sort`, with no noise.
+fn write_sort(runs: [[Int; 3]?], references: [Text]) {
+  sort = saved_series(runs, references)
+  write_file(".creepwatch/ci.json", `{"name":"ci","benchmarks":{"sort":` + sort + "}}")
+}
+
+fn replace_build(build: Str, input: Str) -> CommandResult {
+  run_command("record --replace -m ci -b {build}", input)
+}
+
+test "a replacement takes the place of a build's runs, for its own benchmarks" with scenarios {
+  with_tool(() => {
+    for number in 1..=5 {
+      input = "parse 10ms 10ms 10ms\nsort 100ms 100ms 100ms\n"
+      _ = run_command("record -m ci -b b{number}", input)
+    }
+
+    _ = run_command("record -m ci -b b6", input: "parse 12ms 12ms 12ms\nsort 150ms 150ms 150ms\n")
+    _ = record_builds(6, [151])
+    stdout = """
+      machine ci
+      benchmark  build   median  reference  change  noise  verdict
+      sort       b6     101.0ms    100.0ms   +1.0%   0.0%  steady
+      zip        b6     5.000ms          -       -      -  learning (1 of 5)
+
+      """
+    expect replace_build("b6", "sort 101ms 100ms 101ms 102ms\nzip 5ms 5ms 5ms\n")
+      == CommandResult { stdout }
+
+    checked = """
+      machine ci
+      benchmark  build   median  reference  change  noise  verdict
+      parse      b6     12.00ms    10.00ms  +20.0%   0.0%  unsure
+      sort       b6     101.0ms    100.0ms   +1.0%   0.0%  steady
+      zip        b6     5.000ms          -       -      -  learning (1 of 5)
+
+      parse: may be slower. Measure b6 again, or the next build.
+
+      """
+    expect run_command("check") == CommandResult { exit_code: 3, stdout: checked }
+  })
+}
+
+test "a replacing run is never a retry, and one that it threw away is new again" with scenarios {
+  with_tool(() => {
+    first = record_builds(1, [100])
+    once = saved()
+    second = record_builds(1, [90])
+    for _ in 0..2 {
+      expect replace_build("b1", "sort 100ms 100ms 100ms") == first
+      expect saved() == once
+    }
+
+    expect record_builds(1, [90]) == second and second.stderr == ""
+    expect record_builds(1, [100]).stderr == "creepwatch: ignored 1 repeated run\n"
+  })
+}
+
+test "a replacement can confirm an improvement" with scenarios {
+  with_tool(() => {
+    runs = flat(5, 100_000) + flat(2, 80_000) + flat(1, 100_000) + flat(2, 80_000)
+    write_sort(runs, [saved_reference(100_000, 100_000)])
+    stdout = """
+      machine ci
+      benchmark  build   median  reference  change  noise  verdict
+      sort       b10    80.00ms    80.00ms    0.0%   0.0%  steady
+
+      sort: reference lowered, 100.0ms -> 80.00ms (-20.0%), confirmed by builds b6 to b10
+
+      """
+    expect replace_build("b8", "sort 80ms 80ms 80ms\n") == CommandResult { stdout }
+  })
+}
+
+test "a replacement with a mistake is refused whole" with scenarios {
+  with_tool(() => {
+    _ = record_builds(1, anchor)
+    before = saved()
+    expect replace_build("b2", "sort 90ms 90ms 90ms\nparse 1ms 1ms\n")
+      == refusal("parse has 2 timings, and needs at least 3")
+    expect saved() == before
+  })
+}

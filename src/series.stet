@@ -310,6 +310,17 @@ pub fn Series.record(edit self, build_name: Name, timings: Run) {
   @tighten()
 }
 
+// Makes this run the only one of the build of this name, which is recorded as usual if it's new.
+pub fn Series.replace(edit self, build_name: Name, timings: Run) {
+  if @builds.find_where(build => build.name == build_name) is some(at) {
+    @builds[at] = Build { name: build_name, first_run: timings }
+  } else {
+    @add_build(Build { name: build_name, first_run: timings })
+  }
+
+  @tighten()
+}
+
 fn Series.add_build(edit self, take build: Build) {
   // This comes first, so that a build has no say in the noise that it's judged by.
   if not @references.is_empty() {

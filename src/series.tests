@@ -469,3 +469,30 @@ test "an old base has its reruns, and today's noise" {
   expect (base.median, base.highest_median) == (1_100_000, 1_200_000)
   expect history.noise > 0 and base.yardsticks == history.yardsticks()
 }
+
+test "a replaced build keeps its place, and has just the new run" {
+  var history = anchored([1500, 1010])
+  history.record("b6", exactly(1600))
+  history.replace("b6", exactly(each(990, 1500, 1600)))
+  expect history.builds.map(build => build.timings().size) == List.filled(7, 3)
+  history.replace("b6", exactly(990))
+  expect history == anchored([990, 1010])
+}
+
+test "replacing a build that's new records it as usual" {
+  var history = recorded(early_runs[..each(0..early_runs.size)]), usual = copy history
+  history.replace("next", [1000, 1050, 1100])
+  usual.record("next", [1000, 1050, 1100])
+  expect history == usual
+}
+
+const early_runs: List<Run> = List.filled_by(8, at => [900 + 7 * at, 1000 + at * at, 1101])
+
+test "after a replacement, the noise isn't relearned until the next new build" {
+  var history = recorded(early_runs[..each(5, 8)])
+  before = (history.noise, history.noise_ceiling)
+  for number in 1..=history.builds.size { history.replace("b{number}", exactly(1)) }
+  expect (history.noise, history.noise_ceiling) == before and history.noise > 0
+  add_builds(edit history, [1])
+  expect (history.noise, history.noise_ceiling) == (0, 0)
+}
