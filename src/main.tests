@@ -996,3 +996,85 @@ test "a replacement with a mistake is refused whole" with scenarios {
     expect saved() == before
   })
 }
+
+test "a first reference is corrected in place, and the same builds vote on it" with scenarios {
+  with_tool(() => {
+    runs = flat(3, 110_000) + flat(2, 100_000) + flat(3, 110_000)
+    write_sort(runs, [saved_reference(110_000, 110_000)])
+    stdout = """
+      machine ci
+      benchmark  build   median  reference  change  noise  verdict
+      sort       b8     110.0ms    100.0ms  +10.0%   0.0%  SLOWER
+
+      sort: 100.0ms -> 110.0ms (+10.0%), a step at build b6. Fix it, or accept it.
+
+      """
+    expect replace_build("b1", "sort 100ms 100ms 100ms\n") == CommandResult { exit_code: 1, stdout }
+    expect replace_build("b2", "sort 90ms 90ms 90ms\nparse 1ms 1ms\n").exit_code == 2
+
+    timeline = """
+      build  timings   median  reference  change
+      b1           3  100.0ms
+      b2           3  110.0ms
+      b3           3  110.0ms
+      b4           3  100.0ms
+      b5           3  100.0ms
+      b6           3  110.0ms    100.0ms  +10.0%
+      b7           3  110.0ms    100.0ms  +10.0%
+      b8           3  110.0ms    100.0ms  +10.0%
+
+      after b5: reference set to 100.0ms by builds b1 to b5
+
+      """
+    expect run_command("history sort -m ci") == CommandResult { stdout: timeline }
+  })
+}
+
+test "a lowered reference is corrected too" with scenarios {
+  with_tool(() => {
+    write_sort(flat(5, 100_000) + flat(3, 80_000) + flat(2, 78_000), [
+      saved_reference(100_000, 100_000),
+      saved_reference(80_000, 80_000, 10, `"improved"`),
+    ])
+    stdout = """
+      machine ci
+      benchmark  build   median  reference  change  noise  verdict
+      sort       b10    78.00ms    78.00ms    0.0%   0.0%  steady
+
+      sort: reference lowered, 100.0ms -> 78.00ms (-22.0%), confirmed by builds b6 to b10
+
+      """
+    expect replace_build("b7", "sort 78ms 78ms 78ms\n") == CommandResult { stdout }
+  })
+}
+
+test "an accepted reference isn't corrected" with scenarios {
+  with_tool(() => {
+    _ = record_builds(1, anchor + [120, 120, 120])
+    _ = run_command("accept sort -m ci -r 'stable sort'")
+    _ = record_builds(7, [110])
+    stdout = """
+      machine ci
+      benchmark  build   median  reference  change  noise  verdict
+      sort       b8     110.0ms    120.0ms   -8.3%   0.0%  faster?
+
+      """
+    expect replace_build("b8", "sort 110ms 110ms 110ms\n") == CommandResult { stdout }
+  })
+}
+
+test "replacing the reference's builds doesn't end an alarm without an acceptance" with scenarios {
+  with_tool(() => {
+    _ = record_builds(1, anchor + [120, 120, 120])
+    for number in 1..=5 {
+      replaced = replace_build("b{number}", "sort 120ms 120ms 120ms")
+      expect replaced.exit_code == 1 and replaced.stdout.contains("sort: 100.0ms -> 120.0ms")
+    }
+
+    expect_ending(
+      run_command("history sort -m ci"),
+      0,
+      "after b5: reference set to 100.0ms by builds b1 to b5",
+    )
+  })
+}

@@ -314,11 +314,23 @@ pub fn Series.record(edit self, build_name: Name, timings: Run) {
 pub fn Series.replace(edit self, build_name: Name, timings: Run) {
   if @builds.find_where(build => build.name == build_name) is some(at) {
     @builds[at] = Build { name: build_name, first_run: timings }
+    @correct_reference(at)
   } else {
     @add_build(Build { name: build_name, first_run: timings })
   }
 
   @tighten()
+}
+
+// Works out the reference in force again, if it was made from the build at this position.
+fn Series.correct_reference(edit self, replaced: Int) {
+  edit reference = @references.last() else return
+  seen = reference.builds_seen
+  if reference.cause is :accepted(_) or not (seen - reference_builds <= replaced < seen) { return }
+
+  // Only an acceptance may make it slower. Its ceiling stays with it, or that would end an alarm.
+  corrected = reference_from(@builds[..seen], reference.cause)
+  if corrected.level <= reference.level { reference = corrected }
 }
 
 fn Series.add_build(edit self, take build: Build) {

@@ -496,3 +496,42 @@ test "after a replacement, the noise isn't relearned until the next new build" {
   add_builds(edit history, [1])
   expect (history.noise, history.noise_ceiling) == (0, 0)
 }
+
+// Builds that took these times, and were each recorded once.
+fn measured(times: [Int]) -> Series { recorded(times.map(exactly)) }
+
+test "a reference follows a correction of any of its five builds, and of no other" {
+  var history = anchored([800, 800, 800, 800, 800, 800])
+  for number in [6, 10] { history.record("b{number}", List.filled(4, 700_000)) }
+  number = each(5, 7, 8, 9, 11)
+  history.replace("b{number}", exactly(750))
+  expect history.levels() == [1000, if 6 <= number <= 10 { 750 } else { 800 }]
+}
+
+test "a reference that's no longer in force isn't corrected" {
+  var history = anchored([800, 800, 800, 800, 800])
+  before = copy history.references
+  for number in 1..=5 { history.replace("b{number}", exactly(900)) }
+  expect history.references == before
+}
+
+test "a correction that would be slower leaves the reference, until that's accepted" {
+  var history = anchored(List.filled(each(0, 5), 800) + [1200, 1200, 1200])
+  before = copy history.references
+  seen = before[before.size - 1].builds_seen
+  for number in seen - 4..=seen { history.replace("b{number}", exactly(1200)) }
+  expect history.references == before and history.finding() == :slower
+
+  history.accept("the first timings had the wrong flags")
+  expect history.levels().last() == 1200
+}
+
+test "a corrected reference has the ceiling that goes with it" {
+  var history = measured([1100, 1100, 1100, 1000, 1000, 1100, 1100, 1100])
+  history.replace("b1", [1_000_000, 1_000_000, 1_100_000])
+  expect history.levels() == [1000] and history.finding() == :likely_slower
+  history.replace("b1", exactly(1000))
+  expect history.levels() == [1000] and history.finding() == :slower
+  history.replace("b1", [1, 1_000_000, 1_100_000])
+  expect history.levels() == [1000] and history.finding() == :likely_slower
+}
