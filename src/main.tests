@@ -475,6 +475,7 @@ test "each command reads a history that has every part" with scenarios {
     )
     expect run_command("compare -m ci --base b12", input: "sort 1ns 1ns 1ns").exit_code == 3
     expect run_command("record -m ci -b b17", input: "sort 1ns 1ns 1ns").exit_code == 1
+    expect run_command("record --replace -m ci -b b12", input: "sort 1ns 1ns 1ns").exit_code == 1
     expect run_command("accept sort -m ci -r why").exit_code == 0
   })
 }
@@ -603,6 +604,7 @@ test "a damaged history is reported and left alone" with scenarios {
 table Concurrent | arguments: Str {
   next_build     | "record timings -m ci -b b9"
   other_build    | "record timings -m ci -b b10"
+  replace        | "record timings --replace -m ci -b b9"
   other_machine  | "record timings -m laptop -b b9"
   check          | "check"
   accept         | "accept sort -m ci -r why"
@@ -1076,5 +1078,13 @@ test "replacing the reference's builds doesn't end an alarm without an acceptanc
       0,
       "after b5: reference set to 100.0ms by builds b1 to b5",
     )
+  })
+}
+
+test "whatever fails, a replacement and its correction are saved whole or not at all"
+    with scenarios {
+  with_tool(() => {
+    _ = record_builds(1, [20, 20, 20, 10, 10])
+    check_all_or_nothing("record timings --replace -m ci -b b1")
   })
 }

@@ -535,3 +535,90 @@ test "a corrected reference has the ceiling that goes with it" {
   history.replace("b1", [1, 1_000_000, 1_100_000])
   expect history.levels() == [1000] and history.finding() == :likely_slower
 }
+
+// A slow model of replacing a build, from the ticket's words and rule 1.
+data Model { builds: List<Build>, references: List<Reference> }
+
+fn middle(times: [Int]) -> Int { times.sorted()[(times.size - 1) / 2] }
+
+fn level_of(runs: [Run]) -> Int { middle(runs.map(timings => middle(timings))) }
+
+// These runs, for each way to make one timing as slow as can be.
+fn with_each_stray(runs: [Run]) -> List<List<Run>> {
+  var ways = List<List<Run>>()
+  for at, timings in runs {
+    for position in 0..timings.size {
+      var changed = copy runs
+      changed[at][position] = 1_000_000_000
+      ways.push(changed)
+    }
+  }
+
+  ways
+}
+
+fn Model.made_after(self, seen: Size, cause: Cause) -> Reference {
+  runs = @builds[seen - 5..seen].map(build => build.timings())
+  ceiling = with_each_stray(runs).map(changed => level_of(changed)).max() else panic("it has some")
+  Reference { level: level_of(runs), builds_seen: seen, cause, ceiling }
+}
+
+fn are_all_fast(runs: [Run], level: Int, deviation: Int) -> Bool {
+  runs.all(
+    timings => 1_000_000 * level > (1_000_000 + max(20_000, 2 * deviation)) * middle(timings)
+  )
+}
+
+fn Model.replace(edit self, build_name: Name, timings: Run, deviation: Int) {
+  for edit build in @builds {
+    if build.name == build_name { (build.first_run, build.reruns) = (timings, []) }
+  }
+
+  was = @references.pop() else return
+  basis = @builds[was.builds_seen - 5..was.builds_seen].map(build => build.name)
+  anew = @made_after(was.builds_seen, was.cause)
+  follows = was.cause is :first | :improved and basis.has(build_name) and anew.level <= was.level
+  now = if follows { anew } else { was }
+  @references.push(now)
+
+  later = @builds[now.builds_seen..].map(build => build.timings())
+  has_five = later.size >= 5
+    and with_each_stray(later.last_items(5)).all(runs => are_all_fast(runs, now.level, deviation))
+  has_six = later.size >= 6 and are_all_fast(later.last_items(6), now.level, deviation)
+  if has_five or has_six { @references.push(@made_after(@builds.size, :improved)) }
+}
+
+// Mostly near this time, and otherwise a fifth off, as on a busy machine or with the wrong flags.
+fn drawn_run(edit rng: random.Rng, nanoseconds: Int) -> Run {
+  level = nanoseconds * [10, 10, 10, 10, 8, 12][rng.below(6)]
+  List.filled_by(3 + rng.below(2), _ => {
+    if rng.chance(0.1) { [1, 5_000_000][rng.below(2)] } else { level * (99 + rng.below(3)) + 1 }
+  })
+}
+
+test "replacing agrees with a slow model, and doing it twice is doing it once" (seed: u16) {
+  set_time_limit(120s)
+  var rng = random.new(seed), history = Series.new(), time = 1000
+  for _ in 0..30 {
+    if rng.chance(0.15) { time = 400 + 200 * rng.below(6) }
+    add_run(edit history, drawn_run(edit rng, time))
+    if rng.chance(0.3) {
+      history.accept("why not") catch _ {}
+    }
+
+    recent = history.builds.last_items(12).map(build => build.name)
+    if rng.chance(0.3) {
+      history.record(recent[rng.below(recent.size)], drawn_run(edit rng, time))
+    }
+
+    (build_name, timings) = (recent[rng.below(recent.size)], drawn_run(edit rng, time))
+    (estimate, ceiling) = (history.noise, history.noise_ceiling)
+    var model = Model { builds: history.builds, references: history.references }
+    model.replace(build_name, timings, max(estimate, ceiling))
+    for _ in 0..2 {
+      history.replace(build_name, timings)
+      expect Model { builds: history.builds, references: history.references } == model
+      expect (history.noise, history.noise_ceiling) == (estimate, ceiling)
+    }
+  }
+}

@@ -25,6 +25,17 @@ code=0
 [ "$code" = 1 ]
 [ "$(grep -c 'a drift over builds b24 to b2001' out)" = 200 ]
 
+# Replacing b3 moves each reference down to b2's median, and doing it again changes nothing.
+sed 's/1.2us/1us/g' in > better
+for copy in once twice; do
+  code=0
+  "$PROGRAM" record better --replace -m ci -b b3 > out || code=$?
+  [ "$code" = 1 ]
+  cp .creepwatch/ci.json "$copy"
+done
+[ "$(grep -o '"level":1000200,' once | wc -l)" = 200 ]
+cmp once twice
+
 "$PROGRAM" accept $(cut -d ' ' -f 1 in) -m ci -r 'years of features' > out
 "$PROGRAM" check > out
 [ "$(grep -c steady out)" = 200 ]
@@ -54,5 +65,8 @@ grep -q '^long  *b1  *250.0us' out
 "$PROGRAM" record in -m wide -b b1 > again 2> err
 cmp out again
 [ "$(cat err)" = 'creepwatch: ignored 50001 repeated runs' ]
+"$PROGRAM" record in --replace -m wide -b b1 > again 2> err
+cmp out again
+[ ! -s err ]
 "$PROGRAM" compare in - -m wide < in > out
 [ "$(grep -c ' 2 .*learning (1 of 5)' out)" = 50001 ]
