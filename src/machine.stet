@@ -65,6 +65,27 @@ pub fn Machine.record(edit self, build: Name, runs: Map<Name, Run>) {
 }
 
 pub fn Machine.replace(edit self, build: Name, runs: Map<Name, Run>) {
+  claim @name == old @name
+  claim every benchmark, was in old @benchmarks {
+    @benchmarks.get(benchmark) is some(now) and is_no_slower(now, was)
+  }
+
+  // Each run replaces its own benchmark's build, and the other benchmarks are left alone.
+  claim every benchmark, timings in runs {
+    @benchmarks.get(benchmark) is some(now)
+      and now.is_replacement_of((old @benchmarks).get(benchmark) else Series.new(), build, timings)
+  }
+
+  claim every other: Name {
+    runs.has(other) or @benchmarks.get(other) == (old @benchmarks).get(other)
+  }
+
+  // No build gets a second place.
+  claim every benchmark, now in @benchmarks {
+    now.has_each_build_once()
+      or ((old @benchmarks).get(benchmark) is some(was) and not was.has_each_build_once())
+  }
+
   for benchmark, timings in runs {
     @benchmarks.get_or_insert(benchmark, Series.new()).replace(build, timings)
   }

@@ -312,6 +312,40 @@ pub fn Series.record(edit self, build_name: Name, timings: Run) {
 
 // Makes this run the only one of the build of this name, which is recorded as usual if it's new.
 pub fn Series.replace(edit self, build_name: Name, timings: Run) {
+  // The build has just this run, and every other build is as it was, in the same place.
+  claim @is_replacement_of(old self, build_name, timings)
+  claim if (old self).has_each_build_once() { @has_each_build_once() }
+
+  // Only the reference in force can change, and it never gets slower.
+  claim old @references.size <= @references.size <= old @references.size + 1
+  claim every at in 0..old @references.size - 1 { @references[at] == (old @references)[at] }
+  claim if old @references.last() is some(was) {
+    @references.last() is some(now) and now.level <= was.level
+  }
+
+  // It follows its five builds, and then an improvement on it is confirmed as after any record.
+  claim if old @references.last() is some(was) {
+    now = @references[old @references.size - 1]
+    follows_builds(now, was, @builds, (old @builds).find_where(build => build.name == build_name))
+      and (@references.size > old @references.size)
+        == has_improved(@builds, now, max(@noise, @noise_ceiling))
+  }
+
+  claim every reference in @references[old @references.size..] {
+    reference.builds_seen == @builds.size and is_made_from(reference, @builds.last_items(5))
+  }
+
+  // Whatever level it sets, three of that reference's builds have each reached it with two timings.
+  claim every at, reference in @references {
+    (old @references).get(at) == reference
+      or basis_of(reference, @builds).count(build => has_two_as_fast(build, reference.level)) >= 3
+  }
+
+  // Only a new build changes the noise.
+  claim if @builds.size == old @builds.size {
+    @noise == old @noise and @noise_ceiling == old @noise_ceiling
+  }
+
   if @builds.find_where(build => build.name == build_name) is some(at) {
     @builds[at] = Build { name: build_name, first_run: timings }
     @correct_reference(at)
@@ -324,6 +358,10 @@ pub fn Series.replace(edit self, build_name: Name, timings: Run) {
 
 // Works out the reference in force again, if it was made from the build at this position.
 fn Series.correct_reference(edit self, replaced: Int) {
+  claim if old @references.last() is some(was) {
+    @references.last() is some(now) and follows_builds(now, was, @builds, replaced)
+  }
+
   edit reference = @references.last() else return
   seen = reference.builds_seen
   if reference.cause is :accepted(_) or not (seen - reference_builds <= replaced < seen) { return }
@@ -421,11 +459,21 @@ fn reference_from(builds: [Build], take cause: Cause) -> Reference {
   claim result.ceiling == highest_level(builds.last_items(5))
   claim any build in builds.last_items(5) { is_median(build, result.level) }
   claim builds.last_items(5).count(build => has_two_as_fast(build, result.level)) >= 3
+  claim every other: Timing {
+    (result.level > other)
+      == (builds.last_items(5).count(build => reaches(build, other + 1, 0)) >= 3)
+  }
 
   basis = builds.last_items(reference_builds)
   times = medians(basis)
   level = run.median(times)
   proof votes_are_backed(basis, times, level)
+  prove every other: Timing {
+    (level > other) == (basis.count(build => reaches(build, other + 1, 0)) >= 3)
+  } by {
+    slower_level_takes_three(basis, times, level, other)
+  }
+
   Reference { level, builds_seen: builds.size, cause, ceiling: highest_level(basis) }
 }
 
@@ -661,6 +709,39 @@ pub spec fn Series.keeps_runs_of(self, was: Series) -> Bool {
   }
 }
 
+// This has the builds of `was`, except that the one of this name has just this run, or is added.
+pub spec fn Series.is_replacement_of(self, was: Series, build_name: Name, timings: Run) -> Bool {
+  replaced = Build { name: build_name, first_run: timings, reruns: [] }
+  at = was.builds.find_where(build => build.name == build_name)
+    else return @builds == was.builds + [replaced]
+  @builds == was.builds.with_item_at(at, replaced)
+}
+
+// If `was` is a first or a lowered reference, and the replaced build is one of its five, then `now`
+// is made from those builds as they stand, unless that would be slower. Otherwise it's unchanged.
+spec fn follows_builds(now: Reference, was: Reference, builds: [Build], replaced: Int?) -> Bool {
+  if was.cause is :first | :improved
+      and replaced is some(at)
+      and was.builds_seen - 5 <= at < was.builds_seen
+      and basis_of(was, builds).count(build => reaches(build, was.level + 1, 0)) < 3 {
+    now.builds_seen == was.builds_seen
+      and now.cause == was.cause
+      and is_made_from(now, basis_of(was, builds))
+  } else {
+    now == was
+  }
+}
+
+spec fn basis_of(reference: Reference, builds: [Build]) -> [Build] {
+  builds.first_items(reference.builds_seen).last_items(5)
+}
+
+spec fn is_made_from(reference: Reference, basis: [Build]) -> Bool {
+  basis.size == 5
+    and reference.level == run.median(medians(basis))
+    and reference.ceiling == highest_level(basis)
+}
+
 pub spec fn runs_of(build: Build) -> [Run] { [build.first_run] + build.reruns }
 
 spec fn all_timings(build: Build) -> [Timing] {
@@ -806,6 +887,26 @@ proof fn medians_reach(build: Build, median: Int, highest: Int, level: Int) {
   prove timings.count(time => time >= level) + timings.count(time => time < level) == timings.size
   prove if highest >= level {
     timings.count(time => time < level) <= timings.count(time => time < highest)
+  }
+}
+
+proof fn slower_level_takes_three(basis: [Build], times: [Timing], median: Int, level: Int) {
+  require basis.size == 5, are_medians(basis, times)
+  require times.count(time => time <= median) >= 3, times.count(time => time >= median) >= 3
+  claim (median > level) == (basis.count(build => reaches(build, level + 1, 0)) >= 3)
+
+  medians_are_counted(basis, times, level)
+  counts_overlap(times, time => time <= median, time => time > level)
+}
+
+proof fn medians_are_counted(builds: [Build], times: [Timing], level: Int) {
+  require are_medians(builds, times)
+  claim builds.count(build => reaches(build, level + 1, 0)) == times.count(time => time > level)
+
+  if builds.size > 0 {
+    last = builds.size - 1
+    prove reaches(builds[last], level + 1, 0) == (times[last] > level)
+    medians_are_counted(builds[..last], times[..last], level)
   }
 }
 
