@@ -1,5 +1,5 @@
 // The history of one benchmark on one machine.
-part base, proofs/bases, proofs/strays
+part base, proofs/bases, proofs/replacing, proofs/strays
 
 import json { Json }
 import unicode
