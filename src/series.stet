@@ -296,7 +296,8 @@ pub fn Series.record(edit self, build_name: Name, timings: Run) {
 
   // A new reference is the median of the last five builds.
   claim every reference in @references[old @references.size..] {
-    reference.level == run.median(medians(@builds.last_items(5)))
+    reference.cause is :first | :improved
+      and reference.level == run.median(medians(@builds.last_items(5)))
       and reference.ceiling == highest_level(@builds.last_items(5))
   }
 
@@ -332,7 +333,9 @@ pub fn Series.replace(edit self, build_name: Name, timings: Run) {
   }
 
   claim every reference in @references[old @references.size..] {
-    reference.builds_seen == @builds.size and is_made_from(reference, @builds.last_items(5))
+    reference.cause is :first | :improved
+      and reference.builds_seen == @builds.size
+      and is_made_from(reference, @builds.last_items(5))
   }
 
   // Whatever level it sets, three of that reference's builds have each reached it with two timings.

@@ -2,7 +2,8 @@
 part of series
 
 // This history has the other's builds, except for the stray. Its references were set after the same
-// builds, and its ceilings are at least the other's references and noise.
+// builds, the same ones were accepted, and its ceilings are at least the other's references and
+// noise.
 pub spec fn Series.covers_every_base(self, other: Series, stray: Stray) -> Bool {
   are_twins(other, self, stray)
     and @covers(other)
@@ -15,10 +16,14 @@ spec fn have_same_names(builds: [Build], others: [Build]) -> Bool {
 }
 
 spec fn cover_references(references: [Reference], others: [Reference]) -> Bool {
-  references.size == others.size and every at, reference in references {
-    reference.builds_seen == others[at].builds_seen
-      and max(reference.level, reference.ceiling else 0) >= others[at].level
-  }
+  references.size == others.size
+    and every at, reference in references { reference.covers(others[at]) }
+}
+
+spec fn Reference.covers(self, other: Reference) -> Bool {
+  @builds_seen == other.builds_seen
+    and (@cause is :accepted(_)) == (other.cause is :accepted(_))
+    and max(@level, @ceiling else 0) >= other.level
 }
 
 // This base's ceilings are at least the other's median, reference and noise.
@@ -47,8 +52,8 @@ pub fn base_is_covered(clean: Series, disturbed: Series, stray: Stray, names: Se
   )
 }
 
-// What that requires is true of two new histories, and recording and accepting keep it true, for as
-// long as the references are set together.
+// What that requires is true of two new histories, and recording, replacing and accepting keep it
+// true, for as long as the references are set together.
 pub proof fn new_histories_cover_every_base(stray: Stray) {
   claim Series.new().covers_every_base(Series.new(), stray) and Series.new().has_each_build_once()
 }
@@ -78,6 +83,69 @@ pub fn recording_keeps_every_base_covered(
       or next_clean.references.size != next_disturbed.references.size
       or next_disturbed.covers_every_base(next_clean, stray)
   )
+}
+
+pub fn replacing_keeps_every_base_covered(
+  clean: Series,
+  disturbed: Series,
+  stray: Stray,
+  build_name: Name,
+  timings: Run,
+  disturbed_timings: Run,
+) -> ProofOnly<Bool> {
+  proved require disturbed.covers_every_base(clean, stray)
+  proved require any build in clean.builds { build.name == build_name }
+  claim result
+
+  var next_clean = copy clean, next_disturbed = copy disturbed
+  next_clean.replace(build_name, timings)
+  next_disturbed.replace(build_name, disturbed_timings)
+  prove have_same_names(next_clean.builds, next_disturbed.builds)
+  if not clean.references.is_empty() {
+    last = clean.references.size - 1
+    at = clean.builds.find_where(build => build.name == build_name)
+    prove at == disturbed.builds.find_where(build => build.name == build_name)
+    correction_is_covered(
+      next_clean.builds,
+      next_disturbed.builds,
+      stray,
+      at,
+      clean.references[last],
+      disturbed.references[last],
+      next_clean.references[last],
+      next_disturbed.references[last],
+    )
+    new_reference_is_covered(next_clean.builds, next_disturbed.builds, stray)
+  }
+
+  proof_only(
+    not differ_by(next_clean.builds, next_disturbed.builds, stray)
+      or next_clean.references.size != next_disturbed.references.size
+      or next_disturbed.covers_every_base(next_clean, stray)
+  )
+}
+
+// A stray may decide whether a reference is corrected. But one that isn't keeps its ceiling, and
+// the other's level can only have fallen.
+fn correction_is_covered(
+  builds: [Build],
+  others: [Build],
+  stray: Stray,
+  replaced: Int?,
+  was: Reference,
+  other_was: Reference,
+  now: Reference,
+  other_now: Reference,
+) {
+  proved require reference_builds <= was.builds_seen <= builds.size == others.size
+  proved require other_was.covers(was)
+  proved require follows_builds(now, was, builds, replaced)
+  proved require follows_builds(other_now, other_was, others, replaced)
+  claim if differ_by(builds, others, stray) { other_now.covers(now) }
+
+  seen = was.builds_seen
+  new_reference_is_covered(builds[..seen], others[..seen], stray)
+  _ = reference_from(builds[..seen], :first)
 }
 
 pub fn accepting_keeps_every_base_covered(

@@ -218,6 +218,46 @@ pub fn stray_confirms_no_improvement(
   )
 }
 
+// The same for a replacement, which goes by the reference as it was corrected with the stray.
+pub fn replacing_stray_confirms_no_improvement(
+  clean: Series,
+  disturbed: Series,
+  stray: Stray,
+  build_name: Name,
+  timings: Run,
+  disturbed_timings: Run,
+) -> ProofOnly<Bool> {
+  proved require not clean.references.is_empty(), disturbed.covers_every_base(clean, stray)
+  proved require any build in clean.builds { build.name == build_name }
+  claim result
+
+  var next_clean = copy clean, next_disturbed = copy disturbed
+  next_clean.replace(build_name, timings)
+  next_disturbed.replace(build_name, disturbed_timings)
+  corrected = next_disturbed.references[disturbed.references.size - 1]
+
+  spec is_one_stray = differ_by(next_clean.builds, next_disturbed.builds, stray)
+  proof if is_one_stray {
+    fast_builds_stay_fast(
+      next_clean.builds,
+      next_disturbed.builds,
+      stray,
+      corrected.level,
+      clean.noise,
+      max(disturbed.noise, disturbed.noise_ceiling),
+    )
+  }
+
+  is_lowered = next_disturbed.references.size > disturbed.references.size
+  proof_only(
+    not is_one_stray
+      or not is_lowered
+      or next_clean.ends_fast(5, corrected.level, -1)
+      or (corrected.builds_seen + 6 <= next_clean.builds.size
+        and next_clean.ends_fast(6, corrected.level, stray.build))
+  )
+}
+
 // In each of the last `count` builds, except perhaps the one at `stray`, half the timings are fast.
 spec fn Series.ends_fast(self, count: Int, level: Int, stray: Int) -> Bool {
   0 <= count <= @builds.size and every at in @builds.size - count..@builds.size {
