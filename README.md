@@ -44,6 +44,28 @@ The history is in .creepwatch/MACHINE.json, or in the folder that `--data` names
 A CI job shouldn't ignore exit 3. "slower?" never becomes an alarm just by lasting, so a real
 slowdown can stay there until it's fixed or accepted.
 
+## Replacing a build's bad timings
+Recording a build again adds to its timings. If they were wrong, as with the wrong flags or on a busy
+machine, give `record` the option `--replace`:
+```sh
+echo "sort 101ms 100ms 102ms" | creepwatch record --replace --machine ci --build b6
+```
+- **For each benchmark in the input,** this run takes the place of all the build's timings, reruns
+  included. The build keeps its position, and other benchmarks keep their timings. A benchmark that
+  doesn't have the build yet records it as usual.
+- **It's never a retry,** and doing it twice is the same as doing it once. A run that was thrown away
+  is forgotten, and counts as new if it's recorded later.
+- **The reference follows,** if the one in force is a first or a lowered one, and the build is among
+  the five that it was made from. It becomes their median as they now stand, with the ceiling that
+  goes with that. `history` shows it in the same line, and the same later builds vote on it. Accepted
+  references, and those no longer in force, stay as they are.
+- **It never makes the reference slower.** If that median is slower, the reference and its ceiling
+  stay. Later builds can then show a slowdown, which you can `accept` with a reason.
+- **The noise** isn't relearned until the next new build.
+
+The benchmark is then judged as after any record, which may confirm an improvement. The output and
+the exit codes are `record`'s, and input with a mistake is refused whole.
+
 ## Judging a change before it's merged
 `creepwatch compare [FILE...] -m MACHINE [--base BUILD]...` judges one change against that machine's
 history. It records nothing, so the history folder can be read-only. Each file is a separate
@@ -104,8 +126,9 @@ If it still exits with 3, a benchmark is "slower?" or has no base, and someone s
   timing could take it there. Recording another run of the base can settle that.
 
 ## How it decides
-- **A build** counts as the median of its timings. Recording it again adds to those timings. A run
-  that it has already is ignored as a retry, and `record` says so on standard error.
+- **A build** counts as the median of its timings. Without `--replace`, recording it again adds to
+  those timings. A run that it has already is ignored as a retry, and `record` says so on standard
+  error.
 - **The first reference** is the median of the first five builds.
 - **Noise** is a standard deviation, learned from the last 40 builds. A change of up to 2% is always
   ignored, but small changes add up against the reference.
@@ -128,9 +151,9 @@ The proofs are about a history in memory, and calls that return. Below, "slower"
 mean by over 2% as well.
 
 **The reference**
-- Recording never makes a reference slower. Every rise of a reference has an acceptance with its
-  reason, and no command but `accept` calls the code that accepts. That code only succeeds with a
-  reason that has a letter or a digit.
+- Neither recording nor replacing makes a reference slower. Every rise of a reference has an
+  acceptance with its reason, and no command but `accept` calls the code that accepts. That code only
+  succeeds with a reason that has a letter or a digit.
 - Accepting a benchmark succeeds exactly when it has a slowdown to name. It sets the median of those
   of the last five builds, since the reference was set, that are over two deviations slower. It
   changes no build and no other benchmark.
@@ -150,17 +173,27 @@ mean by over 2% as well.
   other names a slowdown too, whatever the stray did to the noise or to the reference's level. The
   one exception is when the other's latest build is its first good one after a slowdown, so a stray
   can hide a fix for one build.
-- If one of them lowers the reference, then five of the last six builds are over two deviations
+- If one of them confirms an improvement, then five of the last six builds are over two deviations
   faster than its old reference in the other too, by that one's own noise.
-- Those two proofs follow the histories from their first build, through each record and accept. They
-  stop once one has a new reference that the other doesn't, or ignores a repeated run that the other
-  keeps. So a stray can still decide whether five fast builds are enough, and can shift a new level
-  among the builds that it's made from.
+- Those two proofs follow the histories from their first build, through each record, replacement and
+  accept. They stop once one has a new reference that the other doesn't, or ignores a repeated run
+  that the other keeps. So a stray can still decide whether five fast builds are enough, and can
+  shift a new or a corrected level among the builds that it's made from.
 
 **Builds**
-- After a record, each benchmark in the input has its run under that build, and the other benchmarks
-  are unchanged. Within a benchmark, every earlier run is kept and nothing else is added.
-- A history that was loaded lists each build once, and recording keeps it so.
+- After a record without `--replace`, each benchmark in the input has its run under that build, and
+  the other benchmarks are unchanged. Within a benchmark, every earlier run is kept and nothing else
+  is added.
+- A history that was loaded lists each build once, and recording and replacing keep it so.
+
+**Replacing a build**
+- In each benchmark in the input, the build has just the new run, and keeps its position. The other
+  builds and the other benchmarks are unchanged.
+- Replacing twice leaves a benchmark's history as replacing once does. Replacing a build that it
+  doesn't have is the same as recording it, and otherwise the noise and its ceiling are unchanged.
+- The reference in force is corrected exactly as described above, and no earlier one changes. Three
+  of its five builds have each matched or beaten a corrected level with two timings. An improvement
+  is then confirmed by the same rule as for any record.
 
 **Lasting slowdowns**
 - If most timings in each of the last three builds are over three deviations slower, or in each of
@@ -205,10 +238,11 @@ reference rises without an acceptance. The noise and the ceilings in a file are 
 - That a large step keeps its alarm. In seeded trials with about 2% of noise, a step of 20% to 30% is
   SLOWER at every build from b31 to b60. While builds are few, it may go back to "slower?".
 - Reading timings, passing them and the history between the commands and the file, and the output,
-  including the count of ignored runs.
+  including the count of ignored runs, and that a replacement reports none.
 - That a save is all or nothing through kills, power cuts and failing disks, and that commands can
   run at the same time.
 - That `compare` works on a read-only history, that the order of its files doesn't matter, and the
   CI job above.
-- Size. A history of two million timings is 33 MB, and a record on it takes about 0.2 s and 170 MB.
+- Size. A history of two million timings is 33 MB, and a record on it takes about 0.2 s and 170 MB,
+  with or without `--replace`.
   Comparing 1,000 runs with it, given 20,000 bases, takes about 0.3 s and 120 MB.
