@@ -899,7 +899,6 @@ proof fn slower_level_takes_three(basis: [Build], times: [Timing], median: Int, 
   claim (median > level) == (basis.count(build => reaches(build, level + 1, 0)) >= 3)
 
   medians_are_counted(basis, times, level)
-  counts_overlap(times, time => time <= median, time => time > level)
 }
 
 proof fn medians_are_counted(builds: [Build], times: [Timing], level: Int) {
