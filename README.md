@@ -147,38 +147,42 @@ If it still exits with 3, a benchmark is "slower?" or has no base, and someone s
   drift.
 
 ## What's proved
-The proofs are about a history in memory, and calls that return. Below, "slower" and "faster" always
-mean by over 2% as well.
+The proofs are about a history in memory, and calls that return. Two gaps apply throughout:
+- Reading the command line and the timings, choosing between a record and a replacement, printing a
+  report and exiting with its code are only tested.
+- The rules measure in deviations, and so take the noise as it was learned. That the noise and its
+  ceiling aren't too large is only tested, and too much noise hides a slowdown. REVIEWS.md has a case.
+
+Below, a build or a timing is only "slower" or "faster" if that's by over 2% as well.
 
 **The reference**
-- Neither recording nor replacing makes a reference slower. Every rise of a reference has an
-  acceptance with its reason, and no command but `accept` calls the code that accepts. That code only
-  succeeds with a reason that has a letter or a digit.
-- Accepting a benchmark succeeds exactly when it has a slowdown to name. It sets the median of those
-  of the last five builds, since the reference was set, that are over two deviations slower. It
-  changes no build and no other benchmark.
-- A reference that recording sets is the median of the last five builds, and three of them have each
-  matched or beaten it with two timings. It's lowered exactly when all five came after the old one,
-  and are over two deviations faster, by the noise's ceiling, and either each has a fast timing to
-  spare or a sixth build before them qualifies too.
-- No new reference has a ceiling that's too high. For a first or an improved one, changing one timing
-  could take three of its five builds up to the ceiling. For an accepted one that's two of the last
-  five builds, or three if four of them are slow by the ceilings with a timing to spare. Accepting
-  changes neither the noise nor its ceiling.
+- Neither recording nor replacing raises a reference, by however little. Only `accept` does, and
+  only with a reason that has a letter or a digit.
+- A benchmark can be accepted exactly when it's SLOWER or "slower?". The new reference is the median
+  of the slow builds among the last five since the old one was set. Slow means by over two
+  deviations. Accepting changes no build, no noise and no other benchmark.
+- A reference that recording sets is the median of the last five builds. Three of them have each
+  matched or beaten it with two timings.
+- Recording confirms an improvement exactly when the last five builds all came after the reference,
+  and are over two deviations faster, by the noise's ceiling. If one timing could spoil that, it
+  takes six.
+- A new reference's ceiling is no higher than its builds could reach with one timing changed. That
+  means three of its five builds, or at least two for an accepted one. It can still be high enough to
+  keep a real slowdown at "slower?".
 
 **Stray timings**
 - A slowdown takes three of the last ten builds, all since the reference was set, that each have two
   slower timings.
-- Take two histories that differ in the value of one timing, in any build. If one has an alarm, the
-  other names a slowdown too, whatever the stray did to the noise or to the reference's level. The
-  one exception is when the other's latest build is its first good one after a slowdown, so a stray
-  can hide a fix for one build.
-- If one of them confirms an improvement, then five of the last six builds are over two deviations
-  faster than its old reference in the other too, by that one's own noise.
-- Those two proofs follow the histories from their first build, through each record, replacement and
-  accept. They stop once one has a new reference that the other doesn't, or ignores a repeated run
-  that the other keeps. So a stray can still decide whether five fast builds are enough, and can
-  shift a new or a corrected level among the builds that it's made from.
+- If a benchmark is SLOWER, it would be SLOWER or "slower?" whatever any one timing in its history
+  had been. The exception is that a stray can hide the first good build after a slowdown.
+- If an improvement is confirmed, five of the last six builds would still be over two deviations
+  faster than the old reference, whatever any one timing had been.
+- Those two rules hold through each record, replacement and accept, until the stray decides whether
+  a new reference is set, or whether a run is ignored as a retry. Nothing is proved about that stray
+  afterwards.
+- A stray can still lower the reference in two ways. It can decide whether five fast builds are
+  enough, and it can shift a new or a corrected reference as far as another of its builds' medians.
+  Replacing the stray doesn't raise the reference again.
 
 **Builds**
 - After a record without `--replace`, each benchmark in the input has its run under that build, and
@@ -196,39 +200,39 @@ mean by over 2% as well.
   is then confirmed by the same rule as for any record.
 
 **Lasting slowdowns**
-- If most timings in each of the last three builds are over three deviations slower, or in each of
-  the last eight over two, all since the reference was set, then a slowdown is named. It's an alarm
-  if they're that slow by the ceilings too, and either the build before them is as well or each has
-  a slow timing to spare. That the noise and its ceiling aren't too large is only tested.
-- The noise doesn't rise while there's any sign of a slowdown. Its ceiling doesn't rise during an
-  alarm, and a new build never leaves it higher than if it were learned afresh.
+- A benchmark is SLOWER or "slower?" if its last three builds are each over three deviations slower,
+  or its last eight over two. Only builds since the reference was set count.
+- It's SLOWER if they're that slow by the ceilings too, and no one timing could change that: either
+  each has a slow timing to spare, or the build before them is that slow as well.
+- The noise doesn't rise while a benchmark is "unsure", "slower?" or SLOWER. Its ceiling doesn't rise
+  during an alarm, and a new build never leaves it higher than if it were learned afresh.
 - A machine's report has the exit code 1 exactly when one of its benchmarks has an alarm, and 0
   exactly when none is SLOWER, "slower?" or "unsure". What makes one unsure, choosing the
   benchmarks and combining machines are only tested.
-- The verdict in the row of a benchmark that has a reference is one that the table above gives for
-  its exit code. "learning" and the printing of the rows are only tested.
+- Once a benchmark has a reference, its verdict and its exit code agree with the first table above.
 
 **Comparing a change**
 - `compare` uses files only to read them.
 - SLOWER and "slower?" take three runs in which most timings are over 2% slower than the base's
   median.
 - A benchmark's base, reference, noise and verdict are the ones that are described above.
-- Take two histories as under "Stray timings", and two sets of runs that differ in at most one
-  timing. If a change is SLOWER by one, it's SLOWER or "slower?" by the other, whichever bases are
-  named. That stops where those proofs do, so a stray that decides whether an improvement is
-  confirmed also decides whether undoing it is an alarm.
+- If a change is SLOWER, it would be SLOWER or "slower?" whatever one timing in its runs and one in
+  the history had been, for any base. That stops where the rules under "Stray timings" do, so a stray
+  that decides whether an improvement is confirmed also decides whether undoing it is an alarm.
 - The report has the exit code 1 exactly when a benchmark is SLOWER, and 0 exactly when each is
   learning, steady or "faster?". In a row that has a base, the verdict is one that goes with its exit
   code. Gathering the runs and the bases from the command line, the refusals, the rest of the table
   and the remarks are only tested.
 
 **Saving**
-- A file is only ever written by the library's all-or-nothing update, at most once for each change.
+- A file is only ever written by the library's all-or-nothing update. That a command saves all of
+  its benchmarks in one such update is only tested.
 
 ## What's checked at run time
 A new reason must have a letter or a digit, and a saved one can't be blank. A history file is refused
 if it belongs to another machine, if it lists a build of a benchmark more than once, or if its
-reference rises without an acceptance. The noise and the ceilings in a file are taken on trust.
+reference rises without an acceptance. The rest is taken on trust, so editing a file's noise, its
+ceilings or a reference's level can silence an alarm.
 
 ## What's only tested
 - That machines don't affect each other. Each has its own file, and is judged by itself.
