@@ -72,3 +72,69 @@ README.md, NOTES.md or the ticket allows each of these. I saw each, and each cou
   1% of noise, four named a drift of over ten builds at b100, such as "b30 to b100". None missed b30.
 - **An old build that's recorded late,** as in a bisection, turns SLOWER into "may be fixed".
 - **One file can be three runs.** `compare a ./a .//a` is SLOWER from one measurement.
+
+## 2027-01-07, a second review, at 0aeb72c
+The code is as it was for the review above, so its bugs and questions still stand. Timings and
+builds are written the same way.
+
+### What I tried
+All of it was on the built program, and where the first review didn't look:
+- Noise that changes: slowdowns that also spread the timings out, a revert and a second landing,
+  builds that fall at two levels, a machine that gets noisier, and histories of 1,000 builds.
+- README.md's CI job, in real git clones, both full and shallow.
+- The command line: empty, repeated and missing values, names that begin with `-` or have quotes,
+  nested `--data` folders, pipes as files, closed streams, and unusual ways to write a number. I
+  found no bug there.
+- A history file that has a benchmark twice or an unknown field, and a copy under another name. Each
+  is refused.
+- 10,000 benchmarks of 45 builds, 200,000 builds, 10,000 reruns of each build, and `check` with
+  50,000 names. The slowest command took 4 s.
+
+### Bugs
+Bugs 1 and 2 aren't the first review's bug 1: they don't need round timings. Each happened in 100 of
+100 histories with 0.5% of random jitter on every timing. Both examples have three timings in a run.
+With five evenly spread timings, a creep like bug 1's was caught.
+
+1. **A creep to twice the time is never reported, if the timings spread out as it goes,** as with a
+   leak that slows each repetition more than the last.
+   - Input: ten builds of `98 100 102`. Then, for k from 1 to 200, a build of `98`, `100 + k/2` and
+     `102 + k`. The last is `98 200 302`.
+   - Right: SLOWER, with a drift from about b11. Rule 6 of NOTES.md says "however slowly it crept
+     in". The medians rise by 0.5ms at every build and never fall. Going straight from the first ten
+     builds to `98 200 302` is SLOWER at b14, so only the slowness hides it.
+   - Seen: all 210 records exit with 0, and b210 is `200.0ms 100.0ms +100.0% 48.8% steady`.
+     `compare --base b10` passes three runs of `98 200 302` as well.
+2. **A confirmed slowdown that's reverted passes for good when it lands again.**
+   - Input: ten builds of `99 100 101`, 25 of `110 151 200`, five of `99 100 101`, and then 100 more
+     of `110 151 200`.
+   - Right: SLOWER again, with a step at b41, by rule 6. The same timings were SLOWER from b13 to
+     b35, against the same reference. Nobody accepted them, and each is slower than every good one.
+   - Seen: the noise goes from 1.4% at b39 to 34.9% at b40, the fifth good build in a row. There,
+     `compare` passes three runs of `110 151 200`. Every record from b41 exits with 0, and b140 is
+     `151.0ms 100.0ms +51.0% 34.8% steady`.
+   - It takes 15 slow builds before the revert. With 14, the second landing exits with 3 for the 60
+     builds that I tried. An unrelated step at b41, to `149 150 151`, passes for 15 builds too.
+3. **In a shallow clone, README.md's CI job judges a change against the wrong base.**
+   - Input: record main's commits, six at 100, then one at 150, and two at 100. Branch from the one
+     at 150, with a change that's at 150 too. Run the job by `sh -e`, in a clone of that branch made
+     with `git clone --depth 1`, which is how many CI services check out.
+   - Right: exit 0 and "was already slower", as in a full clone, or exit 2 since there's no base to
+     be found. Rule 9 says that a change is never blamed for its base's slowdown.
+   - Seen: git prints two errors, and the job goes on against main's latest build. It exits with 1,
+     and says `100.0ms -> 150.0ms (+50.0%), slow in 3 of 3 runs`. The reverse happens too: with the
+     base at 100 and main's last two at 150, a change to 150 exits with 0, and with 1 in a full clone.
+
+### For the owner to decide
+- **Should builds that fall at two levels be learned as noise?** Code layout or two kinds of runner
+  can cause that. I drew each build at 105 with a chance of 30%, and otherwise at 100, with 0.5% of
+  jitter. Of 100 such benchmarks, 92 were SLOWER at some build from b101 to b200, though nothing had
+  changed. The noise read about 0.8%, where the builds' deviation is 2.3%. Builds that alternate
+  between 100 and 105 exit with 3 from b9 on, with 0.0% of noise.
+- **Should a machine that gets noisier raise alarms?** When the noise between builds went from 0.5%
+  to 4% around the same level, 35 of 100 benchmarks were SLOWER at some point. All were steady again
+  100 builds later.
+- **Is exit 3 too common for a large suite?** README.md says that CI shouldn't ignore it. With 100
+  unchanged benchmarks, and 2% of normal noise between builds, 518 of 1,000 records exited with 3,
+  and four with 1.
+- **Should names that look the same be one benchmark?** `café` with U+00E9, and with `e` and U+0301,
+  get two rows and two histories, as in the first review's bug 2.
