@@ -915,9 +915,9 @@ test "compare sees all of a record or an acceptance that runs beside it, or none
   })
 }
 
-// Writes a history that has just `sort`, with no noise.
-fn write_sort(runs: [[Int; 3]?], references: [Text]) {
-  sort = saved_series(runs, references)
+// Writes a history that has just `sort`.
+fn write_sort(runs: [[Int; 3]?], references: [Text], noise: Int = 0, ceiling: Int = 0) {
+  sort = saved_series(runs, references, noise, ceiling)
   write_file(".creepwatch/ci.json", `{"name":"ci","benchmarks":{"sort":` + sort + "}}")
 }
 
@@ -1086,5 +1086,53 @@ test "whatever fails, a replacement and its correction are saved whole or not at
   with_tool(() => {
     _ = record_builds(1, [20, 20, 20, 10, 10])
     check_all_or_nothing("record timings --replace -m ci -b b1")
+  })
+}
+
+test "a reverted slowdown doesn't pass when it's proposed again" with scenarios {
+  with_tool(() => {
+    slow = List.filled(25, some([110_001, 151_000, 200_000]))
+    write_sort(flat(10, 100_000) + slow + flat(4, 100_000), [saved_reference(100_000, 100_000)])
+    expect_ending(
+      record_builds(40, [100]),
+      0,
+      "sort       b40    100.0ms    100.0ms    0.0%   0.0%  steady",
+    )
+
+    for file in ["run1", "run2", "run3"] { write_file(file, "sort 110.001ms 151ms 200ms\n") }
+    stdout = """
+      machine ci
+      benchmark  base  runs   median  vs-base  vs-reference  noise  verdict
+      sort       b40      3  151.0ms   +51.0%        +51.0%   0.0%  SLOWER
+
+      sort: 100.0ms -> 151.0ms (+51.0%), slow in 3 of 3 runs.
+
+      """
+    expect run_command("compare run1 run2 run3 -m ci") == CommandResult { exit_code: 1, stdout }
+  })
+}
+
+fn grown(start: F64, factor: F64, builds: Int) -> Int {
+  (start * factor.powi(builds)).round().to_int() else panic("it fits")
+}
+
+test "a history that was saved with inflated noise recovers at its next build" with scenarios {
+  with_tool(() => {
+    runs = List.filled_by(209, at => {
+      builds = max(at - 9, 0)
+      some([98_001, grown(100_000.0, 1.0035, builds), grown(102_000.0, 1.007, builds)])
+    })
+
+    write_sort(runs, [saved_reference(100_000, 100_000)], noise: 793_818, ceiling: 798_128)
+    stdout = """
+      machine ci
+      benchmark  build   median  reference   change  noise  verdict
+      sort       b210   201.1ms    100.0ms  +101.1%   0.0%  SLOWER
+
+      sort: 100.0ms -> 199.7ms (+99.7%), a drift over builds b11 to b210. Fix it, or accept it.
+
+      """
+    expect run_command("record -m ci -b b210", input: "sort 98.001ms 201.12931ms 411.617928ms\n")
+      == CommandResult { exit_code: 1, stdout }
   })
 }

@@ -622,3 +622,46 @@ test "replacing agrees with a slow model, and doing it twice is doing it once" (
     }
   }
 }
+
+// These timings are in microseconds, and each is moved by up to `jitter` millionths of itself.
+fn add_jittered(edit history: Series, edit rng: random.Rng, jitter: Int, timings: [Int; 3]) {
+  add_run(
+    edit history,
+    timings.map(time => time * (1_000_000 - jitter + rng.below(2 * jitter + 1))),
+  )
+}
+
+test "a reverted slowdown is reported when it lands again" (seed: u16) {
+  set_time_limit(120s)
+  jitter = each(0, 5000)
+  (good, slow) = ([99_000, 100_000, 101_000], [110_000, 151_000, 200_000])
+  var rng = random.new(seed), history = Series.new()
+  for number in 1..=140 {
+    is_slow = 10 < number <= 35 or number > 40
+    add_jittered(edit history, edit rng, jitter, if is_slow { slow } else { good })
+    if number >= 40 { expect history.noise < 10_000 }
+    if number >= 44 {
+      expect history.finding() == :slower
+      expect history.slowdown() is some(Slowdown { shape: :step, first_build: "b41", .. })
+    }
+  }
+}
+
+test "a creep is reported though its timings spread out as it goes" (seed: u16) {
+  set_time_limit(120s)
+  jitter = each(0, 5000)
+  var rng = random.new(seed), history = Series.new()
+  for number in 1..=210 {
+    k = max(number - 10, 0)
+    add_jittered(edit history, edit rng, jitter, [98_000, 100_000 + 500 * k, 102_000 + 1000 * k])
+    if number >= 40 { expect history.noise < 10_000 }
+    if number >= 60 { expect history.finding() == :slower }
+  }
+
+  slowdown = history.slowdown() else panic("it's slower")
+  expect slowdown.shape is :drift and slowdown.last_build == "b210"
+
+  // Jitter blurs where it began, but the range has every build that's 2% slower.
+  if jitter == 0 { expect slowdown.first_build == "b11" }
+  expect history.builds[..14].any(build => build.name == slowdown.first_build)
+}
