@@ -665,3 +665,37 @@ test "a creep is reported though its timings spread out as it goes" (seed: u16) 
   if jitter == 0 { expect slowdown.first_build == "b11" }
   expect history.builds[..14].any(build => build.name == slowdown.first_build)
 }
+
+// A run of three, five or seven timings with this median. The others are evenly spaced, down to
+// `below` thousandths of it and up to `above`.
+fn spread_run(median: Int, side: Int, below: Int, above: Int) -> Run {
+  List.filled_by(2 * side + 1, at => {
+    median + median * (at - side) * (if at < side { below } else { above }) / (1000 * side) + at
+  })
+}
+
+// Each stretch of builds is good or slow, and flat or creeping, and has a spread of its own.
+test "from b40, a lasting slowdown in smooth medians is reported, however timings spread" (
+  seed: u16,
+) {
+  set_time_limit(120s)
+  var rng = random.new(seed), history = Series.new(), level = 1_000_000_000
+  side = 1 + rng.below(3)
+  while history.builds.size < 80 {
+    (below, above, creep) = (rng.below(900), rng.below(3000), rng.below(2) * rng.below(6))
+    for _ in 0..5 + rng.below(25) {
+      level += level * creep / 1000
+      median = level + level * (rng.below(10_001) - 5000) / 1_000_000
+      add_run(edit history, spread_run(median, side, below, above))
+      reference = (history.yardstick() else continue).reference
+      if history.builds.size >= 40
+          and history.builds.last_items(3).all(build => 100 * build.median() > 105 * reference) {
+        expect history.slowdown() is not none
+      }
+    }
+
+    if rng.chance(0.6) {
+      level = 1_000_000_000 + rng.below(2) * rng.below(1_000_000_000)
+    }
+  }
+}
