@@ -16,7 +16,9 @@
 3. One stray timing never tightens the reference.
 4. A build counts once on a machine, however often I record it.
 5. Timings from one machine never affect the results of another.
-6. A lasting slowdown is reported, however slowly it crept in, with the builds involved.
+6. A lasting slowdown is reported, however slowly it crept in, with the builds involved. From a
+   benchmark's fortieth build, that holds in smooth medians however timings spread within a run. A
+   coarse timer keeps its allowance.
 7. A command that fails or is killed never loses or half-writes my history.
 8. `compare` writes nothing to the history folder, and works where that's read-only.
 9. A change is never blamed for a slowdown that its base already had. SLOWER and "slower?" take three
@@ -59,7 +61,7 @@
   remains when each build is forgiven one timing, it becomes the lower of the old ceiling and the
   relearned one. The ceilings aren't printed. A noise or a reference that was saved without a ceiling
   is its own.
-- A file's noise is taken on trust, so editing it can silence an alarm.
+- A file's noise is taken on trust until the next new build, so editing it can silence an alarm.
 - Any limit has some timing that tips it, so rules 2 and 3 are a margin: a stray never raises an
   alarm for a slowdown that isn't there without it, and never confirms an improvement unless five
   builds show it without the stray. It can still decide whether those five are enough, and if that

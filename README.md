@@ -130,8 +130,9 @@ If it still exits with 3, a benchmark is "slower?" or has no base, and someone s
   those timings. A run that it has already is ignored as a retry, and `record` says so on standard
   error.
 - **The first reference** is the median of the first five builds.
-- **Noise** is a standard deviation, learned from the last 40 builds. A change of up to 2% is always
-  ignored, but small changes add up against the reference.
+- **Noise** is a standard deviation, learned from the last 40 builds. It follows how their medians
+  change from one build to the next. Before the fortieth build, the spread within a run can widen it
+  too. A change of up to 2% is always ignored, but small changes add up against the reference.
 - **The ceilings** are limits on how high the noise and the reference could be if any one timing
   were different. They're near the noise and the reference, unless builds are few or erratic.
 - **A slowdown** is named when 3 of the last 4 builds are over three deviations slower than the
@@ -146,12 +147,18 @@ If it still exits with 3, a benchmark is "slower?" or has no base, and someone s
   reported as one drift that covers them all, and a step that's small beside the noise as a short
   drift.
 
+Too much noise hides a slowdown, which can happen in these ways:
+- **Erratic medians.** If they jump about in many of the last 40 builds, that's learned as
+  noise once there's no sign of a slowdown. So an erratic slowdown that's reverted can pass when it
+  lands again, and so can a creep that gets more erratic as it goes.
+- **Few builds.** A slowdown whose timings spread out can pass until the fortieth build.
+
 ## What's proved
 The proofs are about a history in memory, and calls that return. Two gaps apply throughout:
 - Reading the command line and the timings, choosing between a record and a replacement, printing a
   report and exiting with its code are only tested.
-- The rules measure in deviations, and so take the noise as it was learned. That the noise and its
-  ceiling aren't too large is only tested, and too much noise hides a slowdown. REVIEWS.md has a case.
+- The rules measure in deviations, and so take the noise as it was learned. Apart from one limit under
+  "Lasting slowdowns", that the noise and its ceiling aren't too large is only tested.
 
 Below, a build or a timing is only "slower" or "faster" if that's by over 2% as well.
 
@@ -206,6 +213,10 @@ Below, a build or a timing is only "slower" or "faster" if that's by over 2% as 
   each has a slow timing to spare, or the build before them is that slow as well.
 - The noise doesn't rise while a benchmark is "unsure", "slower?" or SLOWER. Its ceiling doesn't rise
   during an alarm, and a new build never leaves it higher than if it were learned afresh.
+- Noise that's learned from 39 builds or more has a limit, however their timings spread. If most of
+  their medians are within some step of the one before, it's at most 2.5 times that step, or else
+  it's the allowance for a coarse timer. Steps are in logarithms. Working those out, and the
+  allowance, are only tested.
 - A machine's report has the exit code 1 exactly when one of its benchmarks has an alarm, and 0
   exactly when none is SLOWER, "slower?" or "unsure". What makes one unsure, choosing the
   benchmarks and combining machines are only tested.
@@ -239,6 +250,9 @@ ceilings or a reference's level can silence an alarm.
 - That the noise is a good estimate and its ceiling is near it, the rules when some of the builds
   aren't slow (3 of 4, and 8 of 10), and the range of builds. In seeded trials, noise alone names a
   slowdown in at most 3 of 100 histories of 100 builds.
+- That from the fortieth build, a lasting slowdown of over 5% is reported in medians with 0.5% of
+  jitter, however the timings spread, and that a history saved with too much noise recovers at its
+  next new build.
 - That a large step keeps its alarm. In seeded trials with about 2% of noise, a step of 20% to 30% is
   SLOWER at every build from b31 to b60. While builds are few, it may go back to "slower?".
 - Reading timings, passing them and the history between the commands and the file, and the output,

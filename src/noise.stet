@@ -14,6 +14,10 @@ pub const million = 1_000_000
 // Older builds are forgotten, so that the noise follows the machine.
 pub const max_builds = 40
 
+// With this many builds, their medians alone show how much a median varies. A build is judged by
+// the noise of those before it, so this applies from the fortieth.
+const enough_builds = max_builds - 1
+
 // The standard deviation of a build's median, in millionths of that median. The logarithm of a
 // Timing is under 44, which keeps every estimate within this range.
 pub type Noise = Int where 0 <= it <= 1000 * million
@@ -53,6 +57,16 @@ fn estimate(samples: [Sample]) -> Noise {
   require samples.size >= 2
   claim result == estimate_of(samples)
 
+  // With enough builds, if most medians are within `step` of the one before, then only a coarse
+  // timer can take the noise over two and a half times that.
+  claim every step: Int {
+    if samples.size >= 39 and are_mostly_within(least_changes(samples, none), step) {
+      2 * result <= 5 * step or result == rank.low_middle(ticks(samples))
+    }
+  } by {
+    smooth_changes_spread_little(least_changes(samples, none), step)
+  }
+
   within = rank.middle(errors(samples))
   tick = rank.low_middle(ticks(samples))
   combine(samples.size, between_builds(samples, none), within, tick)
@@ -88,8 +102,10 @@ fn combine(builds: Int, between: Int, within: Int, tick: Int) -> Noise {
   require builds >= 2
   claim result == combined(builds, between, within, tick)
 
-  // An estimate from few builds can be far too low, so it's widened until there are more.
-  measured = max(between * change_scale / million, within)
+  // An estimate from few builds can be far too low, so it's widened until there are more. The
+  // spread within a run backs it up, but only until then, since a slowdown may spread its own
+  // timings out.
+  measured = max(between * change_scale / million, if builds < enough_builds { within } else { 0 })
   max(measured + 6 * measured / (builds - 1), tick)
 }
 

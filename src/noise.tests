@@ -15,8 +15,14 @@ test "noise between builds is learned" {
   expect 15_000 < noise_of(history(0.02, 0.0, _ => 1e9)) < 30_000
 }
 
-test "noise within builds is learned, even if the medians happen to agree" {
-  expect 50_000 < noise_of(List.filled(40, [901, 1000, 1103])) < 150_000
+test "with under 39 builds, noise within them is learned, even if the medians happen to agree" {
+  expect 50_000 < noise_of(List.filled(38, [901, 1000, 1103])) < 150_000
+}
+
+test "with 39 builds, the same medians have the same noise, however their timings spread" {
+  tight = history(each(0.0, 0.005, 0.02), 0.0, _ => 1e9)[..each(39, 40)].map(run.median)
+  spread_out: List<Run> = tight.map(median => [median / 2, median, 2 * median + 1])
+  expect noise_of(spread_out) == noise_of(tight.map(median => [median, median, median]))
 }
 
 test "a step or a drift isn't noise" {

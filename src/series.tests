@@ -301,6 +301,26 @@ test "noise alone seldom names a slowdown, or leaves a doubt" {
   expect named <= 3 and doubts <= 200
 }
 
+test "timings that vary only within a run seldom name a slowdown" {
+  set_time_limit(120s)
+  timings = each(3, 5, 10)
+  var rng = random.new(7), named = 0
+  for _ in 0..100 {
+    var history = Series.new(), is_named = false
+    for _ in 0..100 {
+      add_run(edit history, List.filled_by(timings, _ => {
+        (1e9 * (0.05 * rng.normal()).exp()).to_int() else panic("it fits")
+      }))
+
+      if history.slowdown() is not none { is_named = true }
+    }
+
+    if is_named { named += 1 }
+  }
+
+  expect named <= 3
+}
+
 test "a coarse timer seldom raises an alarm" {
   var rng = random.new(7), alarms = 0
   for _ in 0..100 {

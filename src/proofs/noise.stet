@@ -1,4 +1,4 @@
-// Proves that the ceiling covers any one stray timing.
+// Proves that the ceiling covers any one stray timing, and that smooth medians have little noise.
 part of noise
 
 // `others` are the same builds, except for one timing in the build at `stray`.
@@ -57,7 +57,7 @@ spec fn is_covered(samples: [Sample], others: [Sample], stray: Int) -> Bool {
 
 // These three are `combine`, `estimate` and `ceiling` without the limits of code's numbers.
 spec fn combined(builds: Int, between: Int, within: Int, tick: Int) -> Int {
-  measured = max(between * change_scale / million, within)
+  measured = max(between * change_scale / million, if builds < enough_builds { within } else { 0 })
   max(measured + 6 * measured / max(builds - 1, 1), tick)
 }
 
@@ -138,4 +138,38 @@ proof fn spread_keeps_order(lows: [Int], highs: [Int], wide_lows: [Int], wide_hi
   rank.middles_keep_order(wide_lows, lows)
   rank.middles_keep_order(highs, wide_highs)
   rank.middles_keep_order(deviations(lows, highs), deviations(wide_lows, wide_highs))
+}
+
+spec fn are_mostly_within(changes: [Int], step: Int) -> Bool {
+  2 * changes.count(change => -step <= change <= step) > changes.size
+}
+
+proof fn smooth_changes_spread_little(changes: [Int], step: Int) {
+  require 0 < changes.size <= Size.max_items(),
+    are_changes(changes),
+    are_mostly_within(changes, step)
+  claim 0 <= step and spread(changes, changes) <= 2 * step
+
+  middle_is_among_most(changes, -step, step)
+  spec distances = deviations(changes, changes)
+  near_changes_are_counted(changes, distances, rank.middle(changes), step)
+  middle_is_among_most(distances, 0, 2 * step)
+}
+
+proof fn middle_is_among_most(values: [Int], low: Int, high: Int) {
+  require values.size <= Size.max_items()
+  require 2 * values.count(each => low <= each <= high) > values.size
+  claim low <= rank.low_middle(values) <= high and low <= rank.middle(values) <= high
+}
+
+proof fn near_changes_are_counted(changes: [Int], distances: [Int], center: Int, step: Int) {
+  require changes.size == distances.size, -step <= center <= step
+  require every at, change in changes { distances[at] == max(change - center, center - change) }
+  claim distances.count(each => 0 <= each <= 2 * step)
+    >= changes.count(change => -step <= change <= step)
+
+  if changes.size > 0 {
+    last = changes.size - 1
+    near_changes_are_counted(changes[..last], distances[..last], center, step)
+  }
 }
