@@ -719,3 +719,15 @@ test "from b40, a lasting slowdown in smooth medians is reported, however timing
     }
   }
 }
+
+test "a reverted slowdown with round timings is reported when it lands again" {
+  (good, slow) = (List.filled<Run>(5, [99, 100, 101]), List.filled<Run>(25, [100, 150, 200]))
+  expect recorded(good + good + slow + good + slow[..4]).finding() == :slower
+}
+
+test "a slowdown is reported though each cold timing is just twice the others" {
+  history = recorded(
+    List.filled<Run>(each(10, 40), [20, 10, 10]) + List.filled<Run>(each(30, 100), [38, 19, 19])
+  )
+  expect history.finding() == :slower
+}
