@@ -731,3 +731,22 @@ test "a slowdown is reported though each cold timing is just twice the others" {
   )
   expect history.finding() == :slower
 }
+
+// Every timing is a multiple of half the median, as if the timer were that coarse.
+fn round_run(edit rng: random.Rng, median: Int) -> Run {
+  [median / 2 * (1 + rng.below(2)), median, median / 2 * (3 + rng.below(6))]
+}
+
+// The two levels have no large factor in common, so no coarse timer could give both.
+test "from b40, round timings don't hide a slowdown that the timer can show" (seed: u16) {
+  set_time_limit(120s)
+  var rng = random.new(seed), history = Series.new()
+  (good, slow) = (2 * 1009, 2 * (1100 + rng.below(900)))
+  for _ in 0..5 + rng.below(40) { add_run(edit history, round_run(edit rng, good)) }
+  for _ in 0..rng.below(30) { add_run(edit history, round_run(edit rng, slow)) }
+  for _ in 0..5 + rng.below(10) { add_run(edit history, round_run(edit rng, good)) }
+  for count in 1..=60 {
+    add_run(edit history, round_run(edit rng, slow))
+    if history.builds.size >= 44 and count >= 6 { expect history.slowdown() is not none }
+  }
+}
