@@ -57,6 +57,9 @@
 - A replacement doesn't relearn the noise or its ceiling, unless the build is new to the benchmark.
 - The noise is relearned when a new build arrives, from the builds before it. While there's any sign
   of a slowdown it can only fall. It's widened while there are few builds, and for a coarse timer.
+- A timer's tick is the longest time that a run's timings are all multiples of. From the fortieth
+  build, it's no longer than a tick that the builds share. The last 40 are dealt into five groups for
+  that, and three groups have to show a finer tick, so that one or two odd timings don't.
 - The noise's ceiling is relearned with it. While there's an alarm, or a sign of a slowdown that
   remains when each build is forgiven one timing, it becomes the lower of the old ceiling and the
   relearned one. The ceilings aren't printed. A noise or a reference that was saved without a ceiling

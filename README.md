@@ -132,7 +132,8 @@ If it still exits with 3, a benchmark is "slower?" or has no base, and someone s
 - **The first reference** is the median of the first five builds.
 - **Noise** is a standard deviation, learned from the last 40 builds. It follows how their medians
   change from one build to the next. Before the fortieth build, the spread within a run can widen it
-  too. A change of up to 2% is always ignored, but small changes add up against the reference.
+  too. With a coarse timer, it's enough to allow for one tick. A change of up to 2% is always
+  ignored, but small changes add up against the reference.
 - **The ceilings** are limits on how high the noise and the reference could be if any one timing
   were different. They're near the noise and the reference, unless builds are few or erratic.
 - **A slowdown** is named when 3 of the last 4 builds are over three deviations slower than the
@@ -152,6 +153,8 @@ Too much noise hides a slowdown, which can happen in these ways:
   noise once there's no sign of a slowdown. So an erratic slowdown that's reverted can pass when it
   lands again, and so can a creep that gets more erratic as it goes.
 - **Few builds.** A slowdown whose timings spread out can pass until the fortieth build.
+- **A coarse timer.** A slowdown of one tick passes. Round timings count as a coarse timer's, if
+  nearly all of those in the last 40 builds are multiples of one time.
 
 ## What's proved
 The proofs are about a history in memory, and calls that return. Two gaps apply throughout:
@@ -253,6 +256,7 @@ ceilings or a reference's level can silence an alarm.
 - That from the fortieth build, a lasting slowdown of over 5% is reported in medians with 0.5% of
   jitter, however the timings spread, and that a history saved with too much noise recovers at its
   next new build.
+- That a coarse timer keeps its allowance, and that round timings from a finer one lose theirs.
 - That a large step keeps its alarm. In seeded trials with about 2% of noise, a step of 20% to 30% is
   SLOWER at every build from b31 to b60. While builds are few, it may go back to "slower?".
 - Reading timings, passing them and the history between the commands and the file, and the output,

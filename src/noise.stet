@@ -22,6 +22,9 @@ const enough_builds = max_builds - 1
 // Timing is under 44, which keeps every estimate within this range.
 pub type Noise = Int where 0 <= it <= 1000 * million
 
+// The builds are dealt into this many groups, to find the timer's tick.
+const tick_groups = 5
+
 // A normal distribution's standard deviation is this many times its median absolute deviation.
 const normal_scale = 1.4826
 
@@ -42,8 +45,11 @@ data Sample {
   low: Level,    // The lowest that one timing could take that level.
   high: Level,   // And the highest.
   error: Int,    // The standard error of its median.
-  tick: Int,     // The noise that its timer would explain.
+  timer: Timer,
 }
+
+// What one build says about the timer. `tick` is the longest that could give all of its timings.
+data Timer { tick: Timing, fastest: Timing, median: Timing, has_varied: Bool } where tick <= fastest
 
 // Learns from the timings of consecutive builds, oldest first.
 pub fn learn(builds: [Run]) -> Learned {
@@ -61,15 +67,14 @@ fn estimate(samples: [Sample]) -> Noise {
   // timer can take the noise over two and a half times that.
   claim every step: Int {
     if samples.size >= 39 and are_mostly_within(least_changes(samples, none), step) {
-      2 * result <= 5 * step or result == rank.low_middle(ticks(samples))
+      2 * result <= 5 * step or result == tick_noise(samples)
     }
   } by {
     smooth_changes_spread_little(least_changes(samples, none), step)
   }
 
   within = rank.middle(errors(samples))
-  tick = rank.low_middle(ticks(samples))
-  combine(samples.size, between_builds(samples, none), within, tick)
+  combine(samples.size, between_builds(samples, none), within, tick_noise(samples))
 }
 
 fn ceiling(samples: [Sample]) -> Noise {
@@ -78,13 +83,10 @@ fn ceiling(samples: [Sample]) -> Noise {
 
   // One timing can do anything to its own build's error and tick.
   within = rank.highest_middle(errors(samples))
-  tick = rank.highest_low_middle(ticks(samples))
-  combine(samples.size, most_between_builds(samples), within, tick)
+  combine(samples.size, most_between_builds(samples), within, most_tick_noise(samples))
 }
 
 fn errors(samples: [Sample]) -> List<Int> { samples.map(each => each.error) }
-
-fn ticks(samples: [Sample]) -> List<Int> { samples.map(each => each.tick) }
 
 fn most_between_builds(samples: [Sample]) -> Int {
   require samples.size >= 2
@@ -183,7 +185,7 @@ fn sample(timings: Run) -> Sample {
     low: rank.nth(levels, center - 1),
     high: rank.nth(levels, center + 1),
     error: standard_error(levels),
-    tick: tick_noise(timings),
+    timer: timer_of(timings),
   }
 }
 
@@ -195,25 +197,71 @@ fn standard_error(levels: [Int]) -> Int {
   (1.2533 * deviation / F64(levels.size).sqrt()).round().to_int_clamped(0, 1000 * million)
 }
 
+fn timer_of(timings: Run) -> Timer {
+  fastest = timings.min() else panic("a run has timings")
+  has_varied = timings.max() != fastest
+  Timer { tick: common_tick(timings), fastest, median: run.median(timings), has_varied }
+}
+
+fn common_tick(times: [Timing]) -> Timing {
+  require times.size > 0
+  claim every time in times { result <= time }
+
+  var tick = times[0]
+  for at, time in times {
+    invariant every done in times[..at] { tick <= done }
+
+    tick = tick.gcd(time)
+  }
+
+  tick
+}
+
 // With a coarse timer most medians tie, so the other estimates are 0, though a median can still
 // flip by a whole tick. This makes two deviations a little more than one tick.
 //
 // Each build has its own say, since one stray timing could break a tick that all the others share.
-fn tick_noise(timings: Run) -> Int {
-  // Timings that never vary say nothing about the timer.
-  if timings.min() == timings.max() { return 0 }
+fn tick_noise(samples: [Sample]) -> Int {
+  require samples.size >= 2
 
-  var tick = 0
-  for at, each in timings {
-    invariant if at == 0 { tick == 0 } else { tick >= 1 }
-    invariant every done in timings[..at] { tick <= done }
+  rank.low_middle(flips(samples, rank.low_middle(longest_ticks(samples))))
+}
 
-    tick = tick.gcd(each)
-  }
+// The most that it could be if any one timing were replaced.
+fn most_tick_noise(samples: [Sample]) -> Int {
+  require samples.size >= 2
+
+  rank.highest_low_middle(flips(samples, rank.highest_low_middle(longest_ticks(samples))))
+}
+
+// A run such as 100, 150 and 200 may only look coarse. So once there are enough builds, a tick
+// can't be longer than one that they share. Each group gives its own limit, and a stray only spoils
+// one.
+fn longest_ticks(samples: [Sample]) -> List<Int> {
+  if samples.size < enough_builds { return List.filled(tick_groups, Int.max_value()) }
+
+  List.filled_by(tick_groups, group => Int(common_tick(ticks_in(samples, group))))
+}
+
+fn ticks_in(samples: [Sample], group: Int) -> List<Timing> {
+  require 0 <= group < tick_groups <= samples.size
+
+  size = (samples.size - group).ceil_div(tick_groups)
+  List.filled_by(size, at => samples[group + at * tick_groups].timer.tick)
+}
+
+fn flips(samples: [Sample], longest_tick: Timing) -> List<Int> {
+  samples.map(each => flip(each.timer, longest_tick))
+}
+
+// The noise that a build's timer would explain.
+fn flip(timer: Timer, longest_tick: Timing) -> Int {
+  // Timings that never vary don't show that a median can flip.
+  if not timer.has_varied { return 0 }
 
   // A flip is measured from its faster side.
-  fastest = timings.min() else panic("a run has timings")
-  Int(i128(tick) * 550_000 / max(run.median(timings) - tick, fastest))
+  tick = min(timer.tick, longest_tick)
+  Int(i128(tick) * 550_000 / max(timer.median - tick, timer.fastest))
 }
 
 fn levels_of(timings: Run) -> List<Int> { timings.map(time => Int(level_of(time))) }

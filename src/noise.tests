@@ -42,9 +42,14 @@ test "a coarse timer's tick is noise, but timings that never vary have none" {
 }
 
 test "a stray timing doesn't hide a coarse timer's tick" {
-  var builds: List<Run> = List.filled(10, [1000, 1000, 1100])
+  var builds: List<Run> = List.filled(each(10, 40), [1000, 1000, 1100])
   builds[each(0..10)][each(0..3)] = each(1, 1003, 10_030)
   expect noise_of(builds) == 55_000
+}
+
+test "with 39 builds, runs that look coarser than the timer have just its tick" {
+  builds = List.filled<Run>(each(33, 34), [1000, 1000, 3000]) + List.filled(5, [1000, 1000, 1100])
+  expect noise_of(builds) == if builds.size < 39 { 550_000 } else { 55_000 }
 }
 
 test "a tick is measured from the faster of the two timings, unless that's a stray" {
@@ -84,6 +89,15 @@ test "the ceiling covers the estimate with any one timing replaced" (seed: u16) 
       expect learned.estimate <= learn(others).ceiling
     }
   }
+}
+
+test "the ceiling covers a stray that decides whether the timer is coarse" {
+  var builds: List<Run> = List.filled(40, [1000, 1000, 1100])
+  builds[0][2] = 1101
+  builds[1][2] = 1101
+  expect noise_of(builds) == 55_000
+  builds[2][2] = 1101
+  expect learn(builds) == Learned { estimate: 550, ceiling: 55_000 }
 }
 
 test "the ceiling is the estimate if no one timing could move anything" {

@@ -331,6 +331,16 @@ test "a coarse timer seldom raises an alarm" {
   expect alarms <= 3
 }
 
+test "a coarse timer keeps its allowance after 40 builds, even with cold timings" (seed: u16) {
+  set_time_limit(120s)
+  var rng = random.new(seed), history = Series.new()
+  for number in 1..=60 {
+    median = if number <= 50 { 1000 } else { 1100 }
+    add_run(edit history, [1000, median, 1100 + 100 * rng.below(30)])
+    expect history.finding() is none | some(:steady)
+  }
+}
+
 test "a step of 10% in 1% of noise is confirmed at its third build" {
   alarms = first_alarms(0.01, number => if number > 20 { 1100.0 } else { 1000.0 })
   expect alarms.size == 100 and alarms.count(number => number == 23) >= 95

@@ -68,7 +68,7 @@ spec fn estimate_of(samples: [Sample]) -> Int {
     samples.size,
     between_builds(samples, none),
     rank.middle(errors(samples)),
-    rank.low_middle(ticks(samples)),
+    tick_noise(samples),
   )
 }
 
@@ -79,7 +79,7 @@ spec fn ceiling_of(samples: [Sample]) -> Int {
     samples.size,
     most_between_builds(samples),
     rank.highest_middle(errors(samples)),
-    rank.highest_low_middle(ticks(samples)),
+    most_tick_noise(samples),
   )
 }
 
@@ -90,16 +90,43 @@ proof fn samples_are_covered(samples: [Sample], others: [Sample], stray: Int) {
   changes_are_covered(samples, others, stray)
   prove between_builds(others, stray) <= most_between_builds(others)
   rank.highest_middles_cover_a_stray(errors(samples), errors(others), stray)
-  rank.highest_middles_cover_a_stray(ticks(samples), ticks(others), stray)
+  ticks_are_covered(samples, others, stray)
   combined_keeps_order(
     samples.size,
     between_builds(samples, none),
     rank.middle(errors(samples)),
-    rank.low_middle(ticks(samples)),
+    tick_noise(samples),
     most_between_builds(others),
     rank.highest_middle(errors(others)),
-    rank.highest_low_middle(ticks(others)),
+    most_tick_noise(others),
   )
+}
+
+proof fn ticks_are_covered(samples: [Sample], others: [Sample], stray: Int) {
+  require 3 <= samples.size <= Size.max_items(), is_covered(samples, others, stray)
+  claim tick_noise(samples) <= most_tick_noise(others)
+
+  // The stray only changes the limit of its own group.
+  spec spoiled = stray % tick_groups
+  prove every group in 0..tick_groups {
+    if group != spoiled and samples.size >= enough_builds {
+      ticks_in(samples, group) == ticks_in(others, group)
+    }
+  }
+
+  rank.highest_middles_cover_a_stray(longest_ticks(samples), longest_ticks(others), spoiled)
+  spec tick = rank.low_middle(longest_ticks(samples))
+  spec longer = rank.highest_low_middle(longest_ticks(others))
+  prove every each in samples { flip(each.timer, tick) <= flip(each.timer, longer) } by {
+    flips_keep_order(each.timer, tick, longer)
+  }
+
+  rank.highest_middles_cover_a_stray(flips(samples, tick), flips(others, longer), stray)
+}
+
+proof fn flips_keep_order(timer: Timer, tick: Timing, longer: Timing) {
+  require tick <= longer
+  claim flip(timer, tick) <= flip(timer, longer)
 }
 
 proof fn combined_keeps_order(
