@@ -1,0 +1,61 @@
+#!/bin/sh
+# Runs README.md's CI job in real git clones, with the built program, $PROGRAM.
+set -eu
+
+top=$PWD
+awk '/^```/ { if (block ~ /run_benchmarks/ && is_code) printf "%s", block; block = ""; is_code = !is_code; next }
+  { block = block $0 "\n" }' "$(dirname "$0")/../README.md" > job
+
+export GIT_CONFIG_GLOBAL=/dev/null GIT_CONFIG_NOSYSTEM=1
+export GIT_AUTHOR_NAME=test GIT_AUTHOR_EMAIL=test@example.com
+export GIT_COMMITTER_NAME=test GIT_COMMITTER_EMAIL=test@example.com
+
+# The job's two commands. A commit's benchmark prints the file `timings`.
+mkdir commands
+printf '#!/bin/sh\nexec "$PROGRAM" --data "%s/history" "$@"\n' "$top" > commands/creepwatch
+printf '#!/bin/sh\ntouch measured\ncat timings\n' > commands/run_benchmarks
+chmod +x commands/*
+PATH=$top/commands:$PATH
+
+# Makes a commit on the present branch that takes these milliseconds.
+commit() {
+  echo "sort $1ms $1ms $1ms" > timings
+  git add timings
+  git commit -q --allow-empty -m "$1ms on $(git branch --show-current)"
+}
+
+record() { creepwatch record timings -m ci -b "$(git rev-parse HEAD)" > /dev/null || [ $? != 2 ]; }
+
+land() { for ms in "$@"; do commit "$ms" && record; done; }
+
+# Clones a branch with these options and runs the job there. Prints its exit code, and whether it
+# measured anything.
+job_in_clone() (
+  branch=$1
+  shift
+  rm -rf "$top/clone"
+  git clone -q --branch "$branch" "$@" "file://$top/origin" "$top/clone"
+  cd "$top/clone"
+  code=0
+  sh "$top/job" > "$top/out" 2>&1 || code=$?
+  if [ -e measured ]; then echo "$code measured"; else echo "$code"; fi
+)
+
+expect_job() {
+  expected=$1
+  shift
+  got=$(job_in_clone "$@")
+  [ "$got" = "$expected" ] || { echo "$*: expected $expected, but got $got: $(cat "$top/out")"; exit 1; }
+}
+
+git init -q -b main origin
+cd origin
+land 100 100 100 100 100 100 150
+git checkout -q -b innocent
+commit 150
+git checkout -q main
+land 100 100
+
+expect_job '0 measured' innocent
+grep -q 'was already slower' "$top/out"
+expect_job 2 innocent --depth 1
