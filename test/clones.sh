@@ -59,3 +59,42 @@ land 100 100
 expect_job '0 measured' innocent
 grep -q 'was already slower' "$top/out"
 expect_job 2 innocent --depth 1
+
+# In any clone, the job gives a full clone's answer, or else exits with 2 before measuring.
+expect_no_wrong_base() {
+  answer=$1
+  expect_job "$answer" "$2"
+  expect_job 2 "$2" --single-branch
+  for depth in 1 2 3 4 5 6 7 8 9; do
+    expect_job 2 "$2" --depth "$depth"
+    got=$(job_in_clone "$2" --depth "$depth" --no-single-branch)
+    [ "$got" = 2 ] || expect_job "$answer" "$2" --depth "$depth" --no-single-branch
+  done
+}
+
+expect_no_wrong_base '0 measured' innocent
+
+# A clone that's shallow but reaches the base is enough.
+expect_job '0 measured' innocent --depth 4 --no-single-branch
+
+# This change is slow, and main has since become as slow.
+git checkout -q -b guilty
+commit 150
+git checkout -q main
+land 150 150
+expect_no_wrong_base '1 measured' guilty
+
+# Main merges an old branch. A shallow clone can reach where that began, but not this change's base.
+land 100
+git branch old
+land 150
+git checkout -q -b behind
+commit 150
+git checkout -q main
+land 100 100 100 100 100 100
+git checkout -q old
+commit 100
+git checkout -q main
+git merge -q --no-edit old
+record
+expect_no_wrong_base '0 measured' behind
