@@ -105,7 +105,14 @@ The first verdict that fits applies. The exit code is the worst verdict's, or 2 
 This CI job adds a run on each exit 3, up to five. It takes builds to be named by their commits, and
 `run_benchmarks` to print the timings.
 ```sh
-bases=$(git rev-list --max-count=20 "$(git merge-base origin/main HEAD)" | sed 's/^/--base /')
+lost() { echo "can't find where this change began: fetch more of it, and of main" >&2; exit 2; }
+start=$(git merge-base origin/main HEAD) || lost
+if [ "$(git rev-parse --is-shallow-repository)" = true ]; then
+  # If either history is cut off on the way back, git may have missed a later start.
+  cut=$(git rev-list --max-parents=0 origin/main...HEAD) && [ -z "$cut" ] || lost
+fi
+commits=$(git rev-list --max-count=20 "$start") || lost
+bases=$(echo "$commits" | sed 's/^/--base /')
 runs=
 for number in 1 2 3 4 5; do
   run_benchmarks > "run$number" || exit 2
@@ -117,6 +124,11 @@ done
 exit "$code"
 ```
 If it still exits with 3, a benchmark is "slower?" or has no base, and someone should look at it.
+
+The clone needs `origin/main`, and the history of both it and the change back to where the change
+began. A full clone has that, but `git clone --depth 1`, which many CI services use, doesn't. If the
+job can't find where the change began, it exits with 2 before measuring. To mend such a clone, run
+`git fetch --unshallow origin '+refs/heads/*:refs/remotes/origin/*'` first.
 
 `compare` has limits:
 - Small creep is left to `record`. A change that's within 2% or three deviations passes, however
@@ -264,7 +276,7 @@ ceilings or a reference's level can silence an alarm.
 - That a save is all or nothing through kills, power cuts and failing disks, and that commands can
   run at the same time.
 - That `compare` works on a read-only history, that the order of its files doesn't matter, and the
-  CI job above.
+  CI job above, in full and shallow clones.
 - Size. A history of two million timings is 33 MB, and a record on it takes about 0.2 s and 170 MB,
   with or without `--replace`.
   Comparing 1,000 runs with it, given 20,000 bases, takes about 0.3 s and 120 MB.

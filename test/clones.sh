@@ -98,3 +98,9 @@ git checkout -q main
 git merge -q --no-edit old
 record
 expect_no_wrong_base '0 measured' behind
+
+# README.md's command mends a shallow clone.
+expect_job 2 behind --depth 1
+cd "$top/clone"
+git fetch -q --unshallow origin '+refs/heads/*:refs/remotes/origin/*'
+sh "$top/job" > "$top/out"

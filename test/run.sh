@@ -57,7 +57,7 @@ expect_exit 0 "$PROGRAM" history sort -m busy
 
 # Runs README.md's CI job on a change whose runs take these milliseconds. Checks its exit code, and
 # that it asks for just those runs.
-sed -n '/^bases=/,/^exit/p' "$(dirname "$0")/../README.md" > job
+sed -n '/^lost()/,/^exit/p' "$(dirname "$0")/../README.md" > job
 ci_job() (
   creepwatch() { "$PROGRAM" "$@"; }
   git() { printf 'unmeasured\nb8\n'; }
