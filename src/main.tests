@@ -1136,3 +1136,16 @@ test "a history that was saved with inflated noise recovers at its next build" w
       == CommandResult { exit_code: 1, stdout }
   })
 }
+
+test "a stray timing in a replacing run doesn't tighten the reference" with scenarios {
+  with_tool(() => {
+    _ = record_builds(1, [110, 110, 110, 100, 100, 110, 110, 110])
+    stdout = """
+      machine ci
+      benchmark  build   median  reference  change  noise  verdict
+      sort       b8     110.0ms    110.0ms    0.0%   0.0%  steady
+
+      """
+    expect replace_build("b1", "sort 100ms 110ms {each(110, 1)}ms\n") == CommandResult { stdout }
+  })
+}
