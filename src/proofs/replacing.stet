@@ -21,3 +21,25 @@ pub fn new_build_is_recorded_as_usual(history: Series, build_name: Name, timings
   recorded.record(build_name, timings)
   replaced == recorded
 }
+
+// Rule 3: a correction doesn't lower the reference below the median that its builds have without
+// the stray. `clean` is all the builds, as they would be without it.
+pub fn stray_tightens_no_correction(
+  history: Series,
+  build_name: Name,
+  timings: Run,
+  clean: [Build],
+  stray: Stray,
+) -> ProofOnly<Bool> {
+  proved require not history.references.is_empty(), clean.size == history.builds.size
+  claim result
+
+  var next = copy history
+  next.replace(build_name, timings)
+  last = history.references.size - 1
+  (was, now) = (history.references[last], next.references[last])
+  seen = was.builds_seen
+  median = run.median(medians(clean[..seen].last_items(5)))
+  new_reference_is_covered(clean[..seen], next.builds[..seen], stray)
+  proof_only(not differ_by(clean, next.builds, stray) or now.level >= min(was.level, median))
+}
