@@ -1,19 +1,14 @@
 # Notes
 
 ## Open questions
-- Should `record --replace` be able to raise a reference? Its ticket makes the reference the median
-  of its five builds as they now stand, but that can be slower, and rule 1 forbids it. So then the
-  timings are replaced, and the reference and its ceiling stay. A reference that bad timings made too
-  fast is raised by `accept`, once three later builds show it as a slowdown.
-- Is rule 3's margin enough for a corrected reference? It's given the same one as a new reference: a
-  stray can shift it as far as the next build's median, and its ceiling keeps that from raising an
-  alarm. Replacing the stray afterwards doesn't raise it again.
+None.
 
 ## Rules that must always hold
 1. The reference never gets slower unless I accept the slowdown, with a written reason. A new
    reason has at least one letter or decimal digit, in any script.
 2. One stray timing never raises an alarm, whether it's in the history or in a run that's compared.
-3. One stray timing never tightens the reference.
+3. One stray timing never tightens the reference. It never takes a corrected one below the median
+   that its builds have without it.
 4. A build counts once on a machine, however often I record it.
 5. Timings from one machine never affect the results of another.
 6. A lasting slowdown is reported, however slowly it crept in, with the builds involved. From a
@@ -51,9 +46,8 @@
 - Only builds after a reference was set can confirm a change from it. Measuring the builds that it
   was made from again doesn't move it, unless that's with `--replace`.
 - Replacing one of the five builds that a first or a lowered reference was made from corrects it in
-  place, while it's in force. It becomes their median, counting any reruns that the other four have
-  by now, unless that's slower. Its ceiling is then worked out again, and may rise or fall, even if
-  the level is the same. An improvement is judged after that, against the corrected reference.
+  place, while it's in force. That counts any reruns that the other four have by now. Its ceiling can
+  fall even if its level stays. An improvement is judged after that, against the corrected reference.
 - A replacement doesn't relearn the noise or its ceiling, unless the build is new to the benchmark.
 - The noise is relearned when a new build arrives, from the builds before it. While there's any sign
   of a slowdown it can only fall. It's widened while there are few builds, and for a coarse timer.
@@ -70,8 +64,8 @@
   builds show it without the stray. It can still decide whether those five are enough, and if that
   improvement is then lost, the alarm stands. It can also hide the first good build after a slowdown.
   `compare` has the same margin, so a stray can make a change "slower?" or "unsure".
-- A stray can shift a new or a corrected reference as far as the next build's median. Builds in
-  between are then "slower?" until that's accepted.
+- A stray can shift a new reference as far as the next build's median. Builds in between are then
+  "slower?" until that's accepted.
 - "slower?" never becomes an alarm just by lasting, since one stray timing could then raise it. A
   reference's ceiling only falls when it's corrected, so with few, noisy timings a real slowdown can
   exit with 3 for ever.

@@ -56,11 +56,12 @@ echo "sort 101ms 100ms 102ms" | creepwatch record --replace --machine ci --build
 - **It's never a retry,** and doing it twice is the same as doing it once. A run that was thrown away
   is forgotten, and counts as new if it's recorded later.
 - **The reference follows,** if the one in force is a first or a lowered one, and the build is among
-  the five that it was made from. It becomes their median as they now stand, with the ceiling that
-  goes with that. `history` shows it in the same line, and the same later builds vote on it. Accepted
-  references, and those no longer in force, stay as they are.
-- **It never makes the reference slower.** If that median is slower, the reference and its ceiling
-  stay. Later builds can then show a slowdown, which you can `accept` with a reason.
+  the five that it was made from. It falls to the highest that one changed timing could take their
+  median, so that a stray one can't tighten it. Its ceiling falls to the highest that two could.
+  `history` shows it in the same line, and the same later builds vote on it. Accepted references, and
+  those no longer in force, stay as they are.
+- **It never raises the reference or its ceiling.** Each stays if it's lower already. Later builds
+  can then show a slowdown, which you can `accept` with a reason.
 - **The noise** isn't relearned until the next new build.
 
 The benchmark is then judged as after any record, which may confirm an improvement. The output and
@@ -202,9 +203,11 @@ Below, a build or a timing is only "slower" or "faster" if that's by over 2% as 
 - Those two rules hold through each record, replacement and accept, until the stray decides whether
   a new reference is set, or whether a run is ignored as a retry. Nothing is proved about that stray
   afterwards.
+- A correction never lowers a reference below the median that its five builds would have, whatever
+  any one timing had been.
 - A stray can still lower the reference in two ways. It can decide whether five fast builds are
-  enough, and it can shift a new or a corrected reference as far as another of its builds' medians.
-  Replacing the stray doesn't raise the reference again.
+  enough, and it can shift a new reference as far as another of its builds' medians. Replacing the
+  stray doesn't raise the reference again.
 
 **Builds**
 - After a record without `--replace`, each benchmark in the input has its run under that build, and
@@ -217,9 +220,9 @@ Below, a build or a timing is only "slower" or "faster" if that's by over 2% as 
   builds and the other benchmarks are unchanged.
 - Replacing twice leaves a benchmark's history as replacing once does. Replacing a build that it
   doesn't have is the same as recording it, and otherwise the noise and its ceiling are unchanged.
-- The reference in force is corrected exactly as described above, and no earlier one changes. Three
-  of its five builds have each matched or beaten a corrected level with two timings. An improvement
-  is then confirmed by the same rule as for any record.
+- The reference in force and its ceiling are corrected exactly as described above, so neither rises,
+  and no earlier one changes. Three of its five builds have each matched or beaten a lowered level
+  with two timings. An improvement is then confirmed by the same rule as for any record.
 
 **Lasting slowdowns**
 - A benchmark is SLOWER or "slower?" if its last three builds are each over three deviations slower,

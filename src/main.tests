@@ -1006,12 +1006,12 @@ test "a first reference is corrected in place, and the same builds vote on it" w
     stdout = """
       machine ci
       benchmark  build   median  reference  change  noise  verdict
-      sort       b8     110.0ms    100.0ms  +10.0%   0.0%  SLOWER
+      sort       b8     110.0ms    100.0ms  +10.0%   0.0%  slower?
 
-      sort: 100.0ms -> 110.0ms (+10.0%), a step at build b6. Fix it, or accept it.
+      sort: 100.0ms -> 110.0ms (+10.0%), a step at build b6. One timing could change that. Measure the next build, or accept it.
 
       """
-    expect replace_build("b1", "sort 100ms 100ms 100ms\n") == CommandResult { exit_code: 1, stdout }
+    expect replace_build("b1", "sort 100ms 100ms 100ms\n") == CommandResult { exit_code: 3, stdout }
     expect replace_build("b2", "sort 90ms 90ms 90ms\nparse 1ms 1ms\n").exit_code == 2
 
     timeline = """
@@ -1147,5 +1147,31 @@ test "a stray timing in a replacing run doesn't tighten the reference" with scen
 
       """
     expect replace_build("b1", "sort 100ms 110ms {each(110, 1)}ms\n") == CommandResult { stdout }
+  })
+}
+
+test "a correction leaves room for a stray, until more builds are corrected" with scenarios {
+  with_tool(() => {
+    _ = record_builds(1, [150, 150, 150, 100, 100, 110, 110, 110])
+    doubt = """
+      machine ci
+      benchmark  build   median  reference  change  noise  verdict
+      sort       b8     110.0ms    104.0ms   +5.8%   0.0%  slower?
+
+      sort: 104.0ms -> 110.0ms (+5.8%), a step at build b6. One timing could change that. Measure the next build, or accept it.
+
+      """
+    expect replace_build("b1", "sort 90ms 95ms 104ms\n")
+      == CommandResult { exit_code: 3, stdout: doubt }
+
+    stdout = """
+      machine ci
+      benchmark  build   median  reference  change  noise  verdict
+      sort       b8     110.0ms    100.0ms  +10.0%   0.0%  SLOWER
+
+      sort: 100.0ms -> 110.0ms (+10.0%), a step at build b6. Fix it, or accept it.
+
+      """
+    expect replace_build("b2", "sort 100ms 100ms 100ms\n") == CommandResult { exit_code: 1, stdout }
   })
 }

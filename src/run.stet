@@ -39,6 +39,18 @@ pub fn highest_median(timings: Run) -> Timing {
   timings.sorted()[(timings.size - 1) / 2 + 1]
 }
 
+// The same if any two were replaced. Two of three timings could take it anywhere.
+pub fn highest_median_with_two(timings: Run) -> Timing {
+  claim if timings.size == 3 {
+    result == Int.max_value()
+  } else {
+    rank.is_nth(timings, (timings.size - 1) / 2 + 2, result)
+  }
+
+  if timings.size == 3 { Int.max_value() } else { timings.sorted()[(timings.size - 1) / 2 + 2] }
+}
+
+expect highest_median_with_two([40, 10, 50, 30, 60, 20]) == 50
 expect (lowest_median([40, 10, 30, 20]), highest_median([40, 10, 30, 20])) == (10, 30)
 expect median([30, 10, 20]) == 20
 expect median([40, 10, 30, 20]) == 20

@@ -36,6 +36,12 @@ fn Build.highest_median(self) -> Timing {
   run.highest_median(@timings())
 }
 
+fn Build.highest_median_with_two(self) -> Timing {
+  claim is_two_after_median(self, result)
+
+  run.highest_median_with_two(@timings())
+}
+
 // A slowdown, and the range of builds that it came from.
 pub data Slowdown { level: Timing, shape: Shape, first_build: Name, last_build: Name }
 
@@ -62,6 +68,9 @@ pub data Reference {
   cause: Cause,
   ceiling: Timing? = none,  // The most that `level` could be if one timing were different.
 }
+
+// A reference that was saved before there were ceilings is its own.
+fn Reference.highest(self) -> Timing { max(@level, @ceiling else @level) }
 
 pub type Series {
   pub readonly builds: List<Build> = [],
@@ -114,10 +123,7 @@ fn Series.yardsticks(self) -> Yardsticks? { @yardsticks_for(try @references.last
 fn Series.yardsticks_for(self, reference: Reference) -> Yardsticks {
   Yardsticks {
     usual: Yardstick { reference: reference.level, noise: @noise },
-    lenient: Yardstick {
-      reference: max(reference.level, reference.ceiling else reference.level),
-      noise: max(@noise, @noise_ceiling),
-    },
+    lenient: Yardstick { reference: reference.highest(), noise: max(@noise, @noise_ceiling) },
   }
 }
 
@@ -317,11 +323,15 @@ pub fn Series.replace(edit self, build_name: Name, timings: Run) {
   claim @is_replacement_of(old self, build_name, timings)
   claim if (old self).has_each_build_once() { @has_each_build_once() }
 
-  // Only the reference in force can change, and it never gets slower.
+  // Only the reference in force can change, and neither it nor its ceiling gets slower.
   claim old @references.size <= @references.size <= old @references.size + 1
   claim every at in 0..old @references.size - 1 { @references[at] == (old @references)[at] }
   claim if old @references.last() is some(was) {
     @references.last() is some(now) and now.level <= was.level
+  }
+
+  claim if old @references.last() is some(was) {
+    @references[old @references.size - 1].highest() <= was.highest()
   }
 
   // It follows its five builds, and then an improvement on it is confirmed as after any record.
@@ -340,7 +350,7 @@ pub fn Series.replace(edit self, build_name: Name, timings: Run) {
 
   // Whatever level it sets, three of that reference's builds have each reached it with two timings.
   claim every at, reference in @references {
-    (old @references).get(at) == reference
+    (old @references).get(at)?.level == reference.level
       or basis_of(reference, @builds).count(build => has_two_as_fast(build, reference.level)) >= 3
   }
 
@@ -359,7 +369,7 @@ pub fn Series.replace(edit self, build_name: Name, timings: Run) {
   @tighten()
 }
 
-// Works out the reference in force again, if it was made from the build at this position.
+// Lowers the reference in force, if it was made from the build at this position.
 fn Series.correct_reference(edit self, replaced: Int) {
   claim if old @references.last() is some(was) {
     @references.last() is some(now) and follows_builds(now, was, @builds, replaced)
@@ -369,9 +379,11 @@ fn Series.correct_reference(edit self, replaced: Int) {
   seen = reference.builds_seen
   if reference.cause is :accepted(_) or not (seen - reference_builds <= replaced < seen) { return }
 
-  // Only an acceptance may make it slower. Its ceiling stays with it, or that would end an alarm.
-  corrected = reference_from(@builds[..seen], reference.cause)
-  if corrected.level <= reference.level { reference = corrected }
+  // Only an acceptance could undo this, so it allows for a stray timing, and the ceiling for
+  // another.
+  basis = @builds[..seen].last_items(reference_builds)
+  reference.ceiling = min(reference.highest(), highest_level_with_two(basis))
+  reference.level = min(reference.level, highest_level(basis))
 }
 
 fn Series.add_build(edit self, take build: Build) {
@@ -487,11 +499,46 @@ fn highest_level(basis: [Build]) -> Timing {
   // It's no higher than that, or it would hide slowdowns.
   claim is_within_a_stray(basis, 3, result)
 
-  highest_in_place(basis, 3)
+  // And it's no lower than their median.
+  claim result >= run.median(medians(basis))
+  claim basis.count(build => has_two_as_fast(build, result)) >= 3
+
+  highest = highest_in_place(basis, 3)
+  proof votes_are_backed(basis, medians(basis), highest)
+  proof counts_overlap(
+    medians(basis),
+    time => time <= highest,
+    time => time >= run.median(medians(basis)),
+  )
+  highest
 }
 
-// The same for a slowdown's level, which is the median of the slow ones among the last five builds.
-// That's the second slowest of three, and the third slowest of four or five.
+// The same if any two were replaced, which may be in one build or in two.
+fn highest_level_with_two(basis: [Build]) -> Timing {
+  require basis.size == reference_builds
+  claim every level: Timing { (level <= result) == is_within_two_strays(basis, level) }
+  claim result >= highest_level(basis)
+
+  (times, raised) = (medians(basis), highest_medians(basis))
+  raised_twice = basis.map(build => build.highest_median_with_two())
+  in_one_build = min(nth_slowest(times, 2), nth_slowest(raised_twice, 3))
+  in_two_builds = min(nth_slowest(times, 1), nth_slowest(raised, 3))
+  prove every level: Timing {
+    (level <= max(in_one_build, in_two_builds)) == is_within_two_strays(basis, level)
+  } by {
+    reaching_builds_are_counted(basis, times, raised, raised_twice, level)
+    place_is_reached(times, 1, nth_slowest(times, 1), level)
+    place_is_reached(times, 2, nth_slowest(times, 2), level)
+    place_is_reached(raised, 3, nth_slowest(raised, 3), level)
+    place_is_reached(raised_twice, 3, nth_slowest(raised_twice, 3), level)
+  }
+
+  max(in_one_build, in_two_builds)
+}
+
+// The most that one timing could make a slowdown's level, which is the median of the slow ones
+// among the last five builds. That's the second slowest of three, and the third slowest of four or
+// five.
 fn Series.highest_slow_level(self) -> Timing {
   require not @references.is_empty()
 
@@ -513,10 +560,13 @@ fn Series.highest_slow_level(self) -> Timing {
 fn highest_in_place(builds: [Build], place: Int) -> Timing {
   require 1 <= place <= builds.size
   claim is_within_a_stray(builds, place, result)
+  claim medians(builds).count(time => time <= result) > builds.size - place
 
   (times, raised) = (medians(builds), highest_medians(builds))
   highest = highest_with_one_raised(times, raised, place)
   proof raised_builds_reach(builds, times, raised, highest)
+  proof medians_reach(builds[0], times[0], raised[0], times[0])
+  proof rank.counts_keep_order(times, times.with_item_at(0, raised[0]), -1, highest)
   highest
 }
 
@@ -657,6 +707,14 @@ spec fn is_within_a_stray(builds: [Build], count: Int, level: Int) -> Bool {
     and builds.count(build => reaches(build, level, 1)) >= count
 }
 
+// Three of these builds have most of their timings at this level or slower, or would have if just
+// two timings were different.
+spec fn is_within_two_strays(builds: [Build], level: Int) -> Bool {
+  reaching = builds.count(build => reaches(build, level, 0))
+  (reaching >= 2 and builds.count(build => reaches(build, level, 2)) >= 3)
+    or (reaching >= 1 and builds.count(build => reaches(build, level, 1)) >= 3)
+}
+
 spec fn reaches(build: Build, level: Int, strays: Int) -> Bool {
   timings = all_timings(build)
   2 * (timings.count(time => time >= level) + strays) > timings.size
@@ -720,16 +778,19 @@ pub spec fn Series.is_replacement_of(self, was: Series, build_name: Name, timing
   @builds == was.builds.with_item_at(at, replaced)
 }
 
-// If `was` is a first or a lowered reference, and the replaced build is one of its five, then `now`
-// is made from those builds as they stand, unless that would be slower. Otherwise it's unchanged.
+// If `was` is a first or a lowered reference, and the replaced build is one of its five, then it
+// falls to the highest that one timing could take their median, and its ceiling to the highest that
+// two could. Each stays if it's lower already, and any other reference is unchanged.
 spec fn follows_builds(now: Reference, was: Reference, builds: [Build], replaced: Int?) -> Bool {
   if was.cause is :first | :improved
       and replaced is some(at)
-      and was.builds_seen - 5 <= at < was.builds_seen
-      and basis_of(was, builds).count(build => reaches(build, was.level + 1, 0)) < 3 {
+      and was.builds_seen - 5 <= at < was.builds_seen {
+    basis = basis_of(was, builds)
     now.builds_seen == was.builds_seen
       and now.cause == was.cause
-      and is_made_from(now, basis_of(was, builds))
+      and basis.size == 5
+      and now.level == min(was.level, highest_level(basis))
+      and now.ceiling == min(max(was.level, was.ceiling else 0), highest_level_with_two(basis))
   } else {
     now == was
   }
@@ -762,6 +823,15 @@ spec fn is_median(build: Build, median: Int) -> Bool {
 // This timing comes `offset` places after the median.
 spec fn is_beside_median(build: Build, offset: Int, time: Int) -> Bool {
   rank.is_nth(all_timings(build), (all_timings(build).size - 1) / 2 + offset, time)
+}
+
+// A build of three timings has none there, and so this is the longest that there could be.
+spec fn is_two_after_median(build: Build, time: Int) -> Bool {
+  if all_timings(build).size == 3 {
+    time == Int.max_value()
+  } else {
+    is_beside_median(build, 2, time)
+  }
 }
 
 spec fn are_medians(builds: [Build], times: [Timing]) -> Bool {
@@ -927,6 +997,54 @@ proof fn raised_builds_reach(builds: [Build], times: [Timing], raised: [Timing],
     last = builds.size - 1
     medians_reach(builds[last], times[last], raised[last], level)
     raised_builds_reach(builds[..last], times[..last], raised[..last], level)
+  }
+}
+
+proof fn reaching_builds_are_counted(
+  builds: [Build],
+  times: [Timing],
+  raised: [Timing],
+  raised_twice: [Timing],
+  level: Timing,
+) {
+  require are_medians(builds, times), raised.size == raised_twice.size == builds.size
+  require every at, build in builds {
+    is_beside_median(build, 1, raised[at]) and is_two_after_median(build, raised_twice[at])
+  }
+
+  claim builds.count(build => reaches(build, level, 0)) == times.count(time => time >= level)
+  claim builds.count(build => reaches(build, level, 1)) == raised.count(time => time >= level)
+  claim builds.count(build => reaches(build, level, 2)) == raised_twice.count(time => time >= level)
+
+  if builds.size > 0 {
+    last = builds.size - 1
+    medians_reach(builds[last], times[last], raised[last], level)
+    spec timings = all_timings(builds[last])
+    if timings.size > 3 {
+      place_is_reached(timings, timings.size / 2 - 1, raised_twice[last], level)
+    }
+
+    reaching_builds_are_counted(
+      builds[..last],
+      times[..last],
+      raised[..last],
+      raised_twice[..last],
+      level,
+    )
+  }
+}
+
+// `time` is in this place, where the slowest is in place 1.
+proof fn place_is_reached(times: [Timing], place: Int, time: Int, level: Int) {
+  require rank.is_nth(times, times.size - place, time)
+  claim (time >= level) == (times.count(each => each >= level) >= place)
+
+  prove times.count(each => each >= level) + times.count(each => each < level) == times.size
+
+  if time >= level {
+    prove times.count(each => each < level) <= times.count(each => each < time)
+  } else {
+    prove times.count(each => each <= time) <= times.count(each => each < level)
   }
 }
 

@@ -532,7 +532,7 @@ fn measured(times: [Int]) -> Series { recorded(times.map(exactly)) }
 
 test "a reference follows a correction of any of its five builds, and of no other" {
   var history = anchored([800, 800, 800, 800, 800, 800])
-  for number in [6, 10] { history.record("b{number}", List.filled(4, 700_000)) }
+  for number in [6, 10] { history.record("b{number}", List.filled(5, 700_000)) }
   number = each(5, 7, 8, 9, 11)
   history.replace("b{number}", exactly(750))
   expect history.levels() == [1000, if 6 <= number <= 10 { 750 } else { 800 }]
@@ -556,17 +556,28 @@ test "a correction that would be slower leaves the reference, until that's accep
   expect history.levels().last() == 1200
 }
 
-test "a corrected reference has the ceiling that goes with it" {
+test "a correction lowers the reference as far as one timing allows, and its ceiling as two do" {
   var history = measured([1100, 1100, 1100, 1000, 1000, 1100, 1100, 1100])
   history.replace("b1", [1_000_000, 1_000_000, 1_100_000])
-  expect history.levels() == [1000] and history.finding() == :likely_slower
+  expect history.levels() == [1100] and history.finding() == :steady
   history.replace("b1", exactly(1000))
-  expect history.levels() == [1000] and history.finding() == :slower
-  history.replace("b1", [1, 1_000_000, 1_100_000])
   expect history.levels() == [1000] and history.finding() == :likely_slower
+  history.replace("b2", exactly(1000))
+  expect history.levels() == [1000] and history.finding() == :slower
+
+  // Neither rises again.
+  history.replace("b2", [1, 1_100_000, 9_000_000])
+  expect history.levels() == [1000] and history.finding() == :slower
 }
 
-// A slow model of replacing a build, from the ticket's words and rule 1.
+test "a correction lowers a ceiling, even if the reference is lower already" {
+  var history = recorded([[1, 1_000_000, 1_300_000]] + [1000, 1000, 1300, 1300].map(exactly))
+  expect (history.levels(), history.references[0].ceiling) == ([1000], 1_300_000)
+  for build in ["b4", "b5", "b1"] { history.replace(build, exactly(1100)) }
+  expect (history.levels(), history.references[0].ceiling) == ([1000], 1_100_000)
+}
+
+// A slow model of replacing a build, from the tickets' words.
 data Model { builds: List<Build>, references: List<Reference> }
 
 fn middle(times: [Int]) -> Int { times.sorted()[(times.size - 1) / 2] }
@@ -587,10 +598,16 @@ fn with_each_stray(runs: [Run]) -> List<List<Run>> {
   ways
 }
 
-fn Model.made_after(self, seen: Size, cause: Cause) -> Reference {
-  runs = @builds[seen - 5..seen].map(build => build.timings())
-  ceiling = with_each_stray(runs).map(changed => level_of(changed)).max() else panic("it has some")
-  Reference { level: level_of(runs), builds_seen: seen, cause, ceiling }
+// The highest that this many changed timings could take the median of these runs.
+fn highest_with(strays: Int, runs: [Run]) -> Int {
+  if strays == 0 { return level_of(runs) }
+
+  levels = with_each_stray(runs).map(changed => highest_with(strays - 1, changed))
+  levels.max() else panic("it has some")
+}
+
+fn Model.five_before(self, seen: Size) -> List<Run> {
+  @builds[seen - 5..seen].map(build => build.timings())
 }
 
 fn are_all_fast(runs: [Run], level: Int, deviation: Int) -> Bool {
@@ -606,16 +623,24 @@ fn Model.replace(edit self, build_name: Name, timings: Run, deviation: Int) {
 
   was = @references.pop() else return
   basis = @builds[was.builds_seen - 5..was.builds_seen].map(build => build.name)
-  anew = @made_after(was.builds_seen, was.cause)
-  follows = was.cause is :first | :improved and basis.has(build_name) and anew.level <= was.level
-  now = if follows { anew } else { was }
+  var now = copy was
+  if was.cause is :first | :improved and basis.has(build_name) {
+    runs = @five_before(was.builds_seen)
+    now.level = min(was.level, highest_with(1, runs))
+    now.ceiling = min(was.ceiling else was.level, highest_with(2, runs))
+  }
+
   @references.push(now)
 
   later = @builds[now.builds_seen..].map(build => build.timings())
   has_five = later.size >= 5
     and with_each_stray(later.last_items(5)).all(runs => are_all_fast(runs, now.level, deviation))
   has_six = later.size >= 6 and are_all_fast(later.last_items(6), now.level, deviation)
-  if has_five or has_six { @references.push(@made_after(@builds.size, :improved)) }
+  if has_five or has_six {
+    runs = @five_before(@builds.size)
+    (level, ceiling) = (level_of(runs), highest_with(1, runs))
+    @references.push(Reference { level, builds_seen: @builds.size, cause: :improved, ceiling })
+  }
 }
 
 // Mostly near this time, and otherwise a fifth off, as on a busy machine or with the wrong flags.

@@ -25,7 +25,8 @@ code=0
 [ "$code" = 1 ]
 [ "$(grep -c 'a drift over builds b24 to b2001' out)" = 200 ]
 
-# Replacing b3 moves each reference down to b2's median, and doing it again changes nothing.
+# Replacing b3 moves each reference down to the timing after b2's median, and doing it again changes
+# nothing.
 sed 's/1.2us/1us/g' in > better
 for copy in once twice; do
   code=0
@@ -33,7 +34,7 @@ for copy in once twice; do
   [ "$code" = 1 ]
   cp .creepwatch/ci.json "$copy"
 done
-[ "$(grep -o '"level":1000200,' once | wc -l)" = 200 ]
+[ "$(grep -o '"level":1000201,' once | wc -l)" = 200 ]
 cmp once twice
 
 "$PROGRAM" accept $(cut -d ' ' -f 1 in) -m ci -r 'years of features' > out

@@ -125,8 +125,7 @@ pub fn replacing_keeps_every_base_covered(
   )
 }
 
-// A stray may decide whether a reference is corrected. But one that isn't keeps its ceiling, and
-// the other's level can only have fallen.
+// A corrected level allows for one timing, and the other's ceiling for that one and the stray.
 fn correction_is_covered(
   builds: [Build],
   others: [Build],
@@ -144,8 +143,45 @@ fn correction_is_covered(
   claim if differ_by(builds, others, stray) { other_now.covers(now) }
 
   seen = was.builds_seen
-  new_reference_is_covered(builds[..seen], others[..seen], stray)
-  _ = reference_from(builds[..seen], :first)
+  (basis, other_basis) = (builds[..seen].last_items(5), others[..seen].last_items(5))
+  (level, ceiling) = (highest_level(basis), highest_level_with_two(other_basis))
+  recent = stray.among_last(5, seen)
+  prove if differ_by(builds, others, stray) { level <= ceiling } by {
+    stray_is_one_more_timing(basis, other_basis, recent, level)
+  }
+}
+
+// With the stray, at most one build needs one more timing to reach a level.
+proof fn stray_is_one_more_timing(builds: [Build], others: [Build], stray: Stray, level: Int) {
+  require differ_by(builds, others, stray)
+
+  spec reaching = builds.count(build => reaches(build, level, 0))
+  spec nearly = builds.count(build => reaches(build, level, 1))
+  spec lost = reaching - others.count(build => reaches(build, level, 0))
+  spec nearly_lost = nearly - others.count(build => reaches(build, level, 1))
+  claim max(lost, 0) + max(nearly_lost, 0) <= Int(0 <= stray.build < builds.size)
+  claim others.count(build => reaches(build, level, 2)) >= nearly
+
+  if builds.size > 0 {
+    last = builds.size - 1
+    stray_moves_one_timing(
+      all_timings(builds[last]),
+      all_timings(others[last]),
+      if last == stray.build { stray.timing } else { -1 },
+      level,
+    )
+    stray_is_one_more_timing(builds[..last], others[..last], stray, level)
+  }
+}
+
+proof fn stray_moves_one_timing(timings: [Timing], others: [Timing], stray: Int, level: Int) {
+  require run.differ_by_one(timings, others, stray)
+  claim timings.count(time => time >= level)
+    <= others.count(time => time >= level) + Int(0 <= stray < timings.size)
+
+  if timings.size > 0 {
+    stray_moves_one_timing(timings[..timings.size - 1], others[..others.size - 1], stray, level)
+  }
 }
 
 pub fn accepting_keeps_every_base_covered(
