@@ -1175,3 +1175,18 @@ test "a correction leaves room for a stray, until more builds are corrected" wit
     expect replace_build("b2", "sort 100ms 100ms 100ms\n") == CommandResult { exit_code: 1, stdout }
   })
 }
+
+test "no build is blamed for a reference that was kept from older timings" with scenarios {
+  with_tool(() => {
+    _ = record_builds(1, anchor + [50, 50, 50, 50, 50])
+    for number in 6..=10 { _ = replace_build("b{number}", "sort 100ms 100ms 100ms") }
+    (shift, origin) = ("50.00ms -> 100.0ms (+100.0%)", "a reference kept from older timings")
+    remark = "sort: {shift}, {origin}. Fix it, or accept it."
+    expect_ending(record_builds(11, [100, 100, 100]), 1, remark)
+
+    raised = "reference raised, {shift}, for {origin}: wrong flags"
+    expect run_command("accept sort -m ci -r 'wrong flags'")
+      == CommandResult { stdout: "sort: {raised}\n" }
+    expect_ending(run_command("history sort -m ci"), 0, "after b13: {raised}")
+  })
+}
