@@ -1,4 +1,5 @@
 import random
+import ./report
 import ./samples { add_builds, add_run, anchored, exactly, noisy_run, recorded }
 
 fn Series.levels(self) -> List<Int> { @references.map(reference => reference.level / 1000) }
@@ -784,4 +785,35 @@ test "from b40, round timings don't hide a slowdown that the timer can show" (se
     add_run(edit history, round_run(edit rng, slow))
     if history.builds.size >= 44 and count >= 6 { expect history.slowdown() is not none }
   }
+}
+
+// All five of a reference's builds are measured again, and turn out to be as slow as those since.
+test "a build is only blamed if the benchmark is slower than its reference's builds" (seed: u16) {
+  var rng = random.new(seed)
+  var history = match each("first", "improved", "accepted") {
+    "first" => anchored([])
+    "improved" => anchored(List.filled(5, 500))
+    else => {
+      var slower = anchored(List.filled(3 + rng.below(3), 1200))
+      slower.accept("checks bounds")
+      slower
+    }
+  }
+
+  (level, is_replaced) = (1300 + rng.below(1000), rng.chance(0.5))
+  for build in copy history.builds.last_items(5) {
+    timings: Run = List.filled(4, level * (995 + rng.below(11)))
+    if is_replaced {
+      history.replace(build.name, timings)
+    } else {
+      history.record(build.name, timings)
+    }
+  }
+
+  for _ in 0..3 + rng.below(5) {
+    add_run(edit history, List.filled(3, level * (995 + rng.below(11))))
+  }
+
+  history.accept("measured again")
+  expect not report.reference_change(history, history.references.size - 1).contains("build")
 }
