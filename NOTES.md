@@ -1,7 +1,9 @@
 # Notes
 
 ## Open questions
-None.
+- Which are "the five builds that the reference came from", for an accepted one? I took the last five
+  when it was accepted, as the search for a slowdown's range does. Some of those may have been fast,
+  and then a build is named unless they're replaced too.
 
 ## Rules that must always hold
 1. The reference never gets slower unless I accept the slowdown, with a written reason. A new
@@ -11,7 +13,7 @@ None.
    that its builds have without it.
 4. A build counts once on a machine, however often I record it.
 5. Timings from one machine never affect the results of another.
-6. A lasting slowdown is reported, however slowly it crept in, with the builds involved. From a
+6. A lasting slowdown is reported, however slowly it crept in, with any builds involved. From a
    benchmark's fortieth build, that holds in smooth medians however timings spread within a run. A
    coarse timer keeps its allowance.
 7. A command that fails or is killed never loses or half-writes my history.
@@ -73,6 +75,8 @@ None.
 - A history file that lists a build twice is refused by every command, until it's mended by hand.
 - A slowdown's level, which `accept` makes the reference, is the median of the slow builds among the
   last five. So it can lag a drift, and a drift that goes on raises a new alarm.
+- A slowdown can be "a reference kept from older timings" after reruns, as well as after
+  replacements. An acceptance keeps the words that it was saved with, whatever is replaced later.
 - `accept` refuses a reason that has no letter or digit with exit 2, and changes nothing. The
   invisible fillers that Unicode calls letters, such as U+3164, don't count. A history that already
   has such a reason still opens.

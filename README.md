@@ -160,6 +160,10 @@ job can't find where the change began, it exits with 2 before measuring. To mend
 - **A step** names one build, and **a drift** a range. The range is an estimate. Several steps are
   reported as one drift that covers them all, and a step that's small beside the noise as a short
   drift.
+- **A reference kept from older timings** is said in place of a step or a drift, and names no build.
+  That's when all five builds that the reference came from are now slow against it, and the
+  slowdown's level isn't slow against their median. Slow means by over 2% and over three deviations.
+  It happens when timings that were too fast are replaced, and `accept` ends it.
 
 Too much noise hides a slowdown, which can happen in these ways:
 - **Erratic medians.** If they jump about in many of the last 40 builds, that's learned as
@@ -229,6 +233,8 @@ Below, a build or a timing is only "slower" or "faster" if that's by over 2% as 
   or its last eight over two. Only builds since the reference was set count.
 - It's SLOWER if they're that slow by the ceilings too, and no one timing could change that: either
   each has a slow timing to spare, or the build before them is that slow as well.
+- A slowdown names no build exactly when it's "a reference kept from older timings", as described
+  above. Printing those words is only tested.
 - The noise doesn't rise while a benchmark is "unsure", "slower?" or SLOWER. Its ceiling doesn't rise
   during an alarm, and a new build never leaves it higher than if it were learned afresh.
 - Noise that's learned from 39 builds or more has a limit, however their timings spread. If most of

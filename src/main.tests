@@ -1190,3 +1190,44 @@ test "no build is blamed for a reference that was kept from older timings" with 
     expect_ending(run_command("history sort -m ci"), 0, "after b13: {raised}")
   })
 }
+
+test "a step among a reference's builds is still named, beside a reference that was kept"
+    with scenarios {
+  with_tool(() => {
+    references = [
+      saved_reference(100_000, 100_000),
+      saved_reference(50_000, 50_000, 10, `"improved"`),
+    ]
+    sort = saved_series(flat(12, 100_000), references)
+    scan = saved_series(flat(5, 100_000) + flat(2, 50_000) + flat(5, 100_000), references)
+    write_file(
+      ".creepwatch/ci.json",
+      `{"name":"ci","benchmarks":{"sort":` + sort + `,"scan":` + scan + "}}",
+    )
+    stdout = """
+      machine ci
+      benchmark  build   median  reference   change  noise  verdict
+      sort       b13    100.0ms    50.00ms  +100.0%   0.0%  SLOWER
+      scan       b13    100.0ms    50.00ms  +100.0%   0.0%  SLOWER
+
+      sort: 50.00ms -> 100.0ms (+100.0%), a reference kept from older timings. Fix it, or accept it.
+      scan: 50.00ms -> 100.0ms (+100.0%), a step at build b8. Fix it, or accept it.
+
+      """
+    input = "sort 100ms 100ms 100ms\nscan 100ms 100ms 100ms\n"
+    expect run_command("record -m ci -b b13", input) == CommandResult { exit_code: 1, stdout }
+  })
+}
+
+test "a saved acceptance keeps its words when its builds are replaced" with scenarios {
+  with_tool(() => {
+    _ = record_builds(1, anchor + [120, 120, 120])
+    _ = run_command("accept sort -m ci -r why")
+    for number in 1..=5 { _ = replace_build("b{number}", "sort 120ms 120ms 120ms") }
+    expect_ending(
+      run_command("history sort -m ci"),
+      0,
+      "after b8: reference raised, 100.0ms -> 120.0ms (+20.0%), for a step at build b6: why",
+    )
+  })
+}

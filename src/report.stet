@@ -278,8 +278,10 @@ fn shift(from: Timing, to: Timing) -> Text {
 }
 
 fn origin(slowdown: Slowdown) -> Text {
-  span = range(slowdown.first_build, slowdown.last_build)
-  match slowdown.shape {
+  Slowdown { shape: some(shape), first_build: some(first), last_build: some(last), .. } =
+    slowdown else return "a reference kept from older timings"
+  span = range(first, last)
+  match shape {
     :step => "a step at {span}"
     :drift => "a drift over {span}"
   }

@@ -42,8 +42,10 @@ fn Build.highest_median_with_two(self) -> Timing {
   run.highest_median_with_two(@timings())
 }
 
-// A slowdown, and the range of builds that it came from.
-pub data Slowdown { level: Timing, shape: Shape, first_build: Name, last_build: Name }
+// A slowdown, and the range of builds that it came from. It has no range if it's only there because
+// the reference was kept from older timings.
+pub data Slowdown { level: Timing, shape: Shape?, first_build: Name?, last_build: Name? }
+  where (shape is none) == (first_build is none) and (shape is none) == (last_build is none)
 
 // A saved reason may be unreadable, since earlier versions took any that wasn't blank.
 pub type Reason = Text where not unicode.trim(it).is_empty(), "can't be blank"
@@ -187,12 +189,22 @@ pub fn Series.slowdown(self) -> Slowdown? {
     judge.is_slow_level(slowdown.level, medians(@voting_builds()), @level(), @noise)
   }
 
+  // It names no build exactly when the reference's own builds are now about as slow.
+  claim if result is some(slowdown) {
+    basis = basis_of(@references[@references.size - 1], @builds)
+    (slowdown.shape is none) == are_as_slow(basis, @level(), slowdown.level, @noise)
+  }
+
   if not (try @finding()).is_slowdown() { return none }
   yardstick = try @yardstick()
   level = yardstick.slow_level(@voters())
 
   // The slowdown may have begun among the builds that the reference was made from.
   suspects = @builds[@references[@references.size - 1].builds_seen - reference_builds..]
+  if is_kept_from_older_timings(suspects[..reference_builds], yardstick, level) {
+    return Slowdown { level, shape: none, first_build: none, last_build: none }
+  }
+
   found = onset.locate(medians(suspects), yardstick, level)
   Slowdown {
     level,
@@ -200,6 +212,24 @@ pub fn Series.slowdown(self) -> Slowdown? {
     first_build: suspects[found.first].name,
     last_build: suspects[found.last].name,
   }
+}
+
+// A reference doesn't rise when its builds are measured again. This is true if they're all slow
+// against it now, and a slowdown's level isn't slow against them.
+fn is_kept_from_older_timings(basis: [Build], yardstick: Yardstick, level: Timing) -> Bool {
+  require basis.size == reference_builds
+  claim result == are_as_slow(basis, yardstick.reference, level, yardstick.noise)
+
+  times = medians(basis)
+  prove every at, build in basis {
+    is_mostly_slow(build, yardstick.reference, 3 * yardstick.noise)
+      == judge.is_slower(times[at], yardstick.reference, 3 * yardstick.noise)
+  } by {
+    slow_median(build, times[at], yardstick.reference, 3 * yardstick.noise)
+  }
+
+  remeasured = Yardstick { ..yardstick, reference: run.median(times) }
+  times.all(time => yardstick.is_slow(time, :sharp)) and not remeasured.is_slow(level, :sharp)
 }
 
 fn Series.voters(self) -> List<Timing> {
@@ -794,6 +824,14 @@ spec fn follows_builds(now: Reference, was: Reference, builds: [Build], replaced
   } else {
     now == was
   }
+}
+
+// Each of these five builds is over 2% and over three deviations slower than the reference, and
+// this level isn't that much slower than their median.
+spec fn are_as_slow(basis: [Build], reference: Int, level: Int, deviation: Int) -> Bool {
+  basis.size == 5
+    and basis.all(build => is_mostly_slow(build, reference, 3 * deviation))
+    and not judge.is_slower(level, run.median(medians(basis)), 3 * deviation)
 }
 
 spec fn basis_of(reference: Reference, builds: [Build]) -> [Build] {

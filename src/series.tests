@@ -698,7 +698,8 @@ test "a reverted slowdown is reported when it lands again" (seed: u16) {
     if number >= 40 { expect history.noise < 10_000 }
     if number >= 44 {
       expect history.finding() == :slower
-      expect history.slowdown() is some(Slowdown { shape: :step, first_build: "b41", .. })
+      expect history.slowdown()
+        is some(Slowdown { shape: some(:step), first_build: some("b41"), .. })
     }
   }
 }
@@ -715,7 +716,7 @@ test "a creep is reported though its timings spread out as it goes" (seed: u16) 
   }
 
   slowdown = history.slowdown() else panic("it's slower")
-  expect slowdown.shape is :drift and slowdown.last_build == "b210"
+  expect slowdown.shape == :drift and slowdown.last_build == "b210"
 
   // Jitter blurs where it began, but the range has every build that's 2% slower.
   if jitter == 0 { expect slowdown.first_build == "b11" }
@@ -816,4 +817,18 @@ test "a build is only blamed if the benchmark is slower than its reference's bui
 
   history.accept("measured again")
   expect not report.reference_change(history, history.references.size - 1).contains("build")
+}
+
+// The reference of 1000 has its five builds replaced with these, and three more come at `level`.
+fn blamed_after_replacing(times: [Int; 5], level: Int) -> Name? {
+  var history = anchored(List.filled(3, level))
+  for at, time in times { history.replace("b{at + 1}", exactly(time)) }
+  (history.slowdown() else panic("it's slower")).first_build
+}
+
+test "a build is still named if one of the five isn't slow, or the level is slow against them" {
+  expect blamed_after_replacing([1021, 1500, 1500, 1500, 1500], 1500) is none
+  expect blamed_after_replacing([1020, 1500, 1500, 1500, 1500], 1500) == "b1"
+  expect blamed_after_replacing([1500; 5], each(1100, 1530)) is none
+  expect blamed_after_replacing([1500; 5], 1531) == "b1"
 }
