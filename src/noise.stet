@@ -208,11 +208,7 @@ fn common_tick(times: [Timing]) -> Timing {
   claim every time in times { result <= time }
 
   var tick = times[0]
-  for at, time in times {
-    invariant every done in times[..at] { tick <= done }
-
-    tick = tick.gcd(time)
-  }
+  for time in times { tick = tick.gcd(time) }
 
   tick
 }

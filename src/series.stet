@@ -596,7 +596,6 @@ fn highest_in_place(builds: [Build], place: Int) -> Timing {
   highest = highest_with_one_raised(times, raised, place)
   proof raised_builds_reach(builds, times, raised, highest)
   proof medians_reach(builds[0], times[0], raised[0], times[0])
-  proof rank.counts_keep_order(times, times.with_item_at(0, raised[0]), -1, highest)
   highest
 }
 
@@ -1076,14 +1075,6 @@ proof fn reaching_builds_are_counted(
 proof fn place_is_reached(times: [Timing], place: Int, time: Int, level: Int) {
   require rank.is_nth(times, times.size - place, time)
   claim (time >= level) == (times.count(each => each >= level) >= place)
-
-  prove times.count(each => each >= level) + times.count(each => each < level) == times.size
-
-  if time >= level {
-    prove times.count(each => each < level) <= times.count(each => each < time)
-  } else {
-    prove times.count(each => each <= time) <= times.count(each => each < level)
-  }
 }
 
 proof fn higher_limit_counts_more(times: [Timing], limit: Int, higher: Int) {

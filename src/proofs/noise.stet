@@ -177,7 +177,6 @@ proof fn smooth_changes_spread_little(changes: [Int], step: Int) {
     are_mostly_within(changes, step)
   claim 0 <= step and spread(changes, changes) <= 2 * step
 
-  middle_is_among_most(changes, -step, step)
   spec distances = deviations(changes, changes)
   near_changes_are_counted(changes, distances, rank.middle(changes), step)
   middle_is_among_most(distances, 0, 2 * step)
