@@ -1,9 +1,9 @@
 # Notes
 
 ## Open questions
-- Which are "the five builds that the reference came from", for an accepted one? I took the last five
-  when it was accepted, as the search for a slowdown's range does. Some of those may have been fast,
-  and then a build is named unless they're replaced too.
+- Which are "the five builds that the reference came from", for an accepted one? I took the last
+  five when it was accepted, as the search for a slowdown's range does. Some of those may have been
+  fast, and then a build is named unless they're replaced too.
 
 ## Rules that must always hold
 1. The reference never gets slower unless I accept the slowdown, with a written reason. A new
@@ -48,14 +48,15 @@
 - Only builds after a reference was set can confirm a change from it. Measuring the builds that it
   was made from again doesn't move it, unless that's with `--replace`.
 - Replacing one of the five builds that a first or a lowered reference was made from corrects it in
-  place, while it's in force. That counts any reruns that the other four have by now. Its ceiling can
-  fall even if its level stays. An improvement is judged after that, against the corrected reference.
+  place, while it's in force. That counts any reruns that the other four have by now. Its ceiling
+  can fall even if its level stays. An improvement is judged after that, against the corrected
+  reference.
 - A replacement doesn't relearn the noise or its ceiling, unless the build is new to the benchmark.
 - The noise is relearned when a new build arrives, from the builds before it. While there's any sign
   of a slowdown it can only fall. It's widened while there are few builds, and for a coarse timer.
 - A timer's tick is the longest time that a run's timings are all multiples of. From the fortieth
-  build, it's no longer than a tick that the builds share. The last 40 are dealt into five groups for
-  that, and three groups have to show a finer tick, so that one or two odd timings don't.
+  build, it's no longer than a tick that the builds share. The last 40 are dealt into five groups
+  for that, and three groups have to show a finer tick, so that one or two odd timings don't.
 - The noise's ceiling is relearned with it. While there's an alarm, or a sign of a slowdown that
   remains when each build is forgiven one timing, it becomes the lower of the old ceiling and the
   relearned one. The ceilings aren't printed. A noise or a reference that was saved without a ceiling

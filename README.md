@@ -58,8 +58,8 @@ echo "sort 101ms 100ms 102ms" | creepwatch record --replace --machine ci --build
 - **The reference follows,** if the one in force is a first or a lowered one, and the build is among
   the five that it was made from. It falls to the highest that one changed timing could take their
   median, so that a stray one can't tighten it. Its ceiling falls to the highest that two could.
-  `history` shows it in the same line, and the same later builds vote on it. Accepted references, and
-  those no longer in force, stay as they are.
+  `history` shows it in the same line, and the same later builds vote on it. Accepted references,
+  and those no longer in force, stay as they are.
 - **It never raises the reference or its ceiling.** Each stays if it's lower already. Later builds
   can then show a slowdown, which you can `accept` with a reason.
 - **The noise** isn't relearned until the next new build.
@@ -166,9 +166,9 @@ job can't find where the change began, it exits with 2 before measuring. To mend
   It happens when timings that were too fast are replaced, and `accept` ends it.
 
 Too much noise hides a slowdown, which can happen in these ways:
-- **Erratic medians.** If they jump about in many of the last 40 builds, that's learned as
-  noise once there's no sign of a slowdown. So an erratic slowdown that's reverted can pass when it
-  lands again, and so can a creep that gets more erratic as it goes.
+- **Erratic medians.** If they jump about in many of the last 40 builds, that's learned as noise
+  once there's no sign of a slowdown. So an erratic slowdown that's reverted can pass when it lands
+  again, and so can a creep that gets more erratic as it goes.
 - **Few builds.** A slowdown whose timings spread out can pass until the fortieth build.
 - **A coarse timer.** A slowdown of one tick passes. Round timings count as a coarse timer's, if
   nearly all of those in the last 40 builds are multiples of one time.
@@ -177,8 +177,8 @@ Too much noise hides a slowdown, which can happen in these ways:
 The proofs are about a history in memory, and calls that return. Two gaps apply throughout:
 - Reading the command line and the timings, choosing between a record and a replacement, printing a
   report and exiting with its code are only tested.
-- The rules measure in deviations, and so take the noise as it was learned. Apart from one limit under
-  "Lasting slowdowns", that the noise and its ceiling aren't too large is only tested.
+- The rules measure in deviations, and so take the noise as it was learned. Apart from one limit
+  under "Lasting slowdowns", that the noise and its ceiling aren't too large is only tested.
 
 Below, a build or a timing is only "slower" or "faster" if that's by over 2% as well.
 

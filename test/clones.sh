@@ -3,8 +3,7 @@
 set -eu
 
 top=$PWD
-awk '/^```/ { if (block ~ /run_benchmarks/ && is_code) printf "%s", block; block = ""; is_code = !is_code; next }
-  { block = block $0 "\n" }' "$(dirname "$0")/../README.md" > job
+sed -n '/^lost()/,/^exit/p' "$(dirname "$0")/../README.md" > job
 
 export GIT_CONFIG_GLOBAL=/dev/null GIT_CONFIG_NOSYSTEM=1
 export GIT_AUTHOR_NAME=test GIT_AUTHOR_EMAIL=test@example.com
@@ -45,7 +44,10 @@ expect_job() {
   expected=$1
   shift
   got=$(job_in_clone "$@")
-  [ "$got" = "$expected" ] || { echo "$*: expected $expected, but got $got: $(cat "$top/out")"; exit 1; }
+  if [ "$got" != "$expected" ]; then
+    echo "$*: expected $expected, but got $got: $(cat "$top/out")"
+    exit 1
+  fi
 }
 
 git init -q -b main origin
