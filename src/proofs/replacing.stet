@@ -1,7 +1,7 @@
 // Proves the rules about replacing a build that take two calls to state.
 part of series
 
-// Rule 11.
+// Rule 10: replacing again with the same input changes nothing.
 pub fn replacing_twice_is_replacing_once(history: Series, build_name: Name, timings: Run) -> Bool {
   claim result
 
