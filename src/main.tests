@@ -6,6 +6,9 @@ import server/scenarios {
   CommandResult, check_all_or_nothing, check_concurrent, main_host, read_file, run_command,
   write_file,
 }
+import ./commands/histories {
+  Timings, accepted, first, flat, improved, saved_series, without_ceilings, write_history,
+}
 
 fn with_tool(scene: fn()) {
   scenarios.run(main, autostart: false, files: [("timings", "sort 9ms 10ms 11ms\n")], scene)
@@ -271,85 +274,61 @@ test "a history that lists a build more than once is refused, and left alone" wi
 
 test "a history that was saved before there were ceilings keeps its alarm" with scenarios {
   with_tool(() => {
-    builds = List.filled_by(8, at => {
-      time = if at < 5 { 1000 } else { 1200 }
-      `{"name":"b` + "{at + 1}" + `","first_run":` + "[{time},{time},{time}]}"
-    })
-
-    write_file(
-      ".creepwatch/ci.json",
-      `{"name":"ci","benchmarks":{"sort":{"builds":[`
-        + builds.join(",")
-        + `],"references":[{"level":1000,"builds_seen":5,"cause":"first"}],"noise":10000}}}`,
-    )
+    sort = saved_series(flat(5, 1000) + flat(3, 1200), [first(1000)], noise: 10_000)
+    write_history([("sort", without_ceilings(sort))])
+    expect saved()?.contains("ceiling") == false
     expect run_command("check").exit_code == 1
-    expect run_command("record -m ci -b b9", input: "sort 1.2ns 1.2ns 1.2ns").exit_code == 1
+    expect run_command("record -m ci -b b9", input: "sort 1.2ms 1.2ms 1.2ms").exit_code == 1
   })
-}
-
-// Writes a history of `sort` with these runs, in tenths of a millisecond, and its other fields.
-fn write_history(runs: [[Int; 3]], fields: Str) {
-  builds = List.filled_by(runs.size, at => {
-    timings = runs[at].map(time => time * 100_000_000)
-    "\{\"name\":\"b{at + 1}\",\"first_run\":{timings}}"
-  })
-
-  write_file(
-    ".creepwatch/ci.json",
-    `{"name":"ci","benchmarks":{"sort":{"builds":[` + builds.join(",") + "],{fields}}}}",
-  )
 }
 
 // About 30% slower from b6 on, in 2% of noise.
-const early_step: List<[Int; 3]> = [
-  [983, 986, 1014],
-  [1061, 980, 1044],
-  [994, 1011, 998],
-  [1003, 1036, 980],
-  [941, 995, 960],
-  [1306, 1307, 1367],
-  [1202, 1247, 1216],
-  [1316, 1294, 1362],
-  [1302, 1331, 1335],
-  [1284, 1349, 1394],
-  [1283, 1262, 1286],
-  [1339, 1264, 1295],
-  [1354, 1316, 1295],
-  [1313, 1334, 1330],
-  [1268, 1301, 1309],
-  [1289, 1279, 1272],
-  [1262, 1266, 1270],
-  [1339, 1279, 1262],
-  [1279, 1335, 1306],
-  [1281, 1227, 1307],
-  [1317, 1232, 1268],
-  [1237, 1311, 1262],
-  [1358, 1370, 1388],
-  [1326, 1317, 1375],
-  [1303, 1217, 1265],
-  [1260, 1233, 1232],
-  [1348, 1347, 1344],
-  [1310, 1232, 1365],
-  [1277, 1237, 1286],
-  [1356, 1313, 1341],
-  [1245, 1184, 1186],
-  [1242, 1199, 1279],
-  [1286, 1317, 1302],
-  [1151, 1209, 1189],
-  [1262, 1237, 1317],
-  [1295, 1254, 1209],
-  [1351, 1296, 1381],
-  [1327, 1310, 1312],
-  [1344, 1202, 1330],
+const early_step: List<Timings> = [
+  [98_300, 98_600, 101_400],
+  [106_100, 98_000, 104_400],
+  [99_400, 101_100, 99_800],
+  [100_300, 103_600, 98_000],
+  [94_100, 99_500, 96_000],
+  [130_600, 130_700, 136_700],
+  [120_200, 124_700, 121_600],
+  [131_600, 129_400, 136_200],
+  [130_200, 133_100, 133_500],
+  [128_400, 134_900, 139_400],
+  [128_300, 126_200, 128_600],
+  [133_900, 126_400, 129_500],
+  [135_400, 131_600, 129_500],
+  [131_300, 133_400, 133_000],
+  [126_800, 130_100, 130_900],
+  [128_900, 127_900, 127_200],
+  [126_200, 126_600, 127_000],
+  [133_900, 127_900, 126_200],
+  [127_900, 133_500, 130_600],
+  [128_100, 122_700, 130_700],
+  [131_700, 123_200, 126_800],
+  [123_700, 131_100, 126_200],
+  [135_800, 137_000, 138_800],
+  [132_600, 131_700, 137_500],
+  [130_300, 121_700, 126_500],
+  [126_000, 123_300, 123_200],
+  [134_800, 134_700, 134_400],
+  [131_000, 123_200, 136_500],
+  [127_700, 123_700, 128_600],
+  [135_600, 131_300, 134_100],
+  [124_500, 118_400, 118_600],
+  [124_200, 119_900, 127_900],
+  [128_600, 131_700, 130_200],
+  [115_100, 120_900, 118_900],
+  [126_200, 123_700, 131_700],
+  [129_500, 125_400, 120_900],
+  [135_100, 129_600, 138_100],
+  [132_700, 131_000, 131_200],
+  [134_400, 120_200, 133_000],
 ]
 
 test "a large step has its alarm, though the noise's ceiling was saved high" with scenarios {
   with_tool(() => {
-    fields = """
-      "references":[\{"level":99800000000,"builds_seen":5,"cause":"first","ceiling":100300000000}],
-      "noise":21420,"noise_ceiling":99635
-      """
-    write_history(early_step, fields)
+    sort = saved_series(early_step, [first(99_800, ceiling: 100_300)], 21_420, 99_635)
+    write_history([("sort", sort)])
     stdout = """
       machine ci
       benchmark  build   median  reference  change  noise  verdict
@@ -365,11 +344,9 @@ test "a large step has its alarm, though the noise's ceiling was saved high" wit
 
 // Five builds at 100ms and five at 120ms, each with a cold timing.
 fn write_cold_step() {
-  fields = """
-    "references":[\{"level":100100000000,"builds_seen":5,"cause":"first","ceiling":100100000000}],
-    "noise":1877,"noise_ceiling":2682
-    """
-  write_history(List.filled(5, [1000, 1001, 1500]) + List.filled(5, [1200, 1201, 1800]), fields)
+  runs = List.filled<Timings>(5, [100_000, 100_100, 150_000])
+    + List.filled<Timings>(5, [120_000, 120_100, 180_000])
+  write_history([("sort", saved_series(runs, [first(100_100)], 1877, 2682))])
 }
 
 test "a reason that nobody can read is refused, and one in any script is taken" with scenarios {
@@ -418,15 +395,9 @@ test "after an acceptance, a further step raises an alarm despite cold timings" 
 
 // Steps to 120ms, which was accepted with a zero-width space as its reason, and then to 150ms.
 fn write_unreadable_acceptance() {
-  fields = """
-    "references":[\{"level":100000000000,"builds_seen":5,"cause":"first","ceiling":100000000000},
-      \{"level":120000000000,"builds_seen":8,"ceiling":120000000000,"cause":\{"accepted":\{
-        "reason":"\u{200b}",
-        "slowdown":\{"level":120000000000,"shape":"step","first_build":"b6","last_build":"b6"}}}}],
-    "noise":0,"noise_ceiling":0
-    """
-  runs = List.filled(5, [1000; 3]) + List.filled(3, [1200; 3]) + List.filled(3, [1500; 3])
-  write_history(runs, fields)
+  runs = flat(5, 100_000) + flat(3, 120_000) + flat(3, 150_000)
+  references = [first(100_000), accepted(120_000, 8, "\u{200b}", step_at: "b6")]
+  write_history([("sort", saved_series(runs, references))])
 }
 
 test "a history that has a reason that nobody can read still opens" with scenarios {
@@ -510,11 +481,11 @@ test "history lists each build once, and each reference with its reason" with sc
 
 test "a record that's sent again changes nothing" with scenarios {
   with_tool(() => {
-    first = run_command("record timings -m ci -b b1")
+    recorded = run_command("record timings -m ci -b b1")
     before = saved()
-    expect first.exit_code == 0 and before is not none
+    expect recorded.exit_code == 0 and before is not none
     expect run_command("record timings -m ci -b b1")
-      == CommandResult { ..first, stderr: "creepwatch: ignored 1 repeated run\n" }
+      == CommandResult { ..recorded, stderr: "creepwatch: ignored 1 repeated run\n" }
     expect saved() == before
   })
 }
@@ -632,58 +603,30 @@ test "whatever fails, an acceptance is saved whole or not at all" with scenarios
   })
 }
 
-// A benchmark's saved form. Its builds are b1, b2 and so on, unless they're none, and their timings
-// are in microseconds.
-fn saved_series(runs: [[Int; 3]?], references: [Text], noise: Int = 0, ceiling: Int = 0) -> Text {
-  var builds = List<Text>()
-  for at, each in runs {
-    timings = (each else continue).map(time => time * 1_000_000)
-    builds.push("\{\"name\":\"b{at + 1}\",\"first_run\":{timings}}")
-  }
-
-  """
-    \{"builds":[{builds.join(",")}],"references":[{references.join(",")}],
-    "noise":{noise},"noise_ceiling":{ceiling}}
-    """
-}
-
-fn saved_reference(level: Int, ceiling: Int, builds_seen: Int = 5, cause: Str = `"first"`) -> Text {
-  """
-    \{"level":{level}000000,"ceiling":{ceiling}000000,"builds_seen":{builds_seen},"cause":{cause}}
-    """
-}
-
-fn flat(builds: Int, time: Int) -> List<[Int; 3]?> { List.filled(builds, some([time; 3])) }
-
 // sort is noisy, parse has an alarm, index has an accepted slowdown, load has improved, hash has no
 // b6, and zip is learning.
-fn mixed_history() -> Text {
+fn write_mixed_history() {
   sort = [1000, 1011, 992, 1006, 995, 1009, 998, 989, 1003, 1012, 994, 1002, 991, 1005].map(
     time => some([100 * time - 430, 100 * time, 100 * time + 510])
   )
   parse = flat(11, 10_000)
     + [[11_990, 12_000, 12_010], [11_990, 12_000, 12_010], [11_990, 12_000, 15_000]]
-  accepted = """
-    \{"accepted":\{"reason":"it checks the keys now",
-    "slowdown":\{"level":60000000000,"shape":"step","first_build":"b7","last_build":"b7"}}}
-    """
-  index = [saved_reference(50_000, 50_000), saved_reference(60_000, 60_000, 10, accepted)]
-  load = [saved_reference(200_000, 200_000), saved_reference(150_000, 150_000, 12, `"improved"`)]
-  """
-    \{"name":"ci","benchmarks":\{
-    "sort":{saved_series(sort, [saved_reference(100_000, 100_510)], 17_280, 25_482)},
-    "parse":{saved_series(parse, [saved_reference(10_000, 10_000)])},
-    "index":{saved_series(flat(6, 50_000) + flat(8, 60_000), index)},
-    "load":{saved_series(flat(7, 200_000) + flat(7, 150_000), load)},
-    "hash":{saved_series(flat(5, 4000) + [none] + flat(8, 4000), [saved_reference(4000, 4000)])},
-    "zip":{saved_series(List.filled<[Int; 3]?>(12, none) + flat(2, 30_000), [])}}}
-    """
+  index = [first(50_000), accepted(60_000, 10, "it checks the keys now", step_at: "b7")]
+  load = [first(200_000), improved(150_000, 12)]
+  write_history([
+    ("sort", saved_series(sort, [first(100_000, ceiling: 100_510)], 17_280, 25_482)),
+    ("parse", saved_series(parse, [first(10_000)])),
+    ("index", saved_series(flat(6, 50_000) + flat(8, 60_000), index)),
+    ("load", saved_series(flat(7, 200_000) + flat(7, 150_000), load)),
+    ("hash", saved_series(flat(5, 4000) + [none] + flat(8, 4000), [first(4000)])),
+    ("zip", saved_series(List.filled<Timings>(12, none) + flat(2, 30_000), [])),
+  ])
 }
 
 // Runs a scene with that history, and with runs of several changes.
 fn with_change(scene: fn()) {
   with_tool(() => {
-    write_file(".creepwatch/ci.json", mixed_history())
+    write_mixed_history()
     others = "parse 10ms 10ms 10ms\nhash 4.081ms 4.081ms 4.081ms\nindex 61.2ms 61.2ms 61.2ms\n"
     write_file("slow1", "sort 119ms 120ms 121ms\n{others}")
     write_file("slow2", "sort 121ms 122ms 123ms\n{others}")
@@ -879,10 +822,11 @@ test "compare needs a sound history of its own machine" with scenarios {
   with_change(() => {
     expect run_command("compare slow1 -m cj")
       == refusal("nothing has been recorded for the machine cj")
-    write_file(".creepwatch/cj.json", mixed_history())
+    text = saved() else panic("it was saved")
+    write_file(".creepwatch/cj.json", text)
     expect run_command("compare slow1 -m cj")
       == refusal("cj.json has the history of another machine, ci")
-    write_file(".creepwatch/ci.json", mixed_history().replace(`"b8"`, `"b7"`))
+    write_file(".creepwatch/ci.json", text.replace(`"b8"`, `"b7"`))
     expect run_command("compare slow1 -m ci")
       == refusal("ci.json lists the build b7 of sort more than once")
   })
@@ -913,12 +857,6 @@ test "compare sees all of a record or an acceptance that runs beside it, or none
     check_concurrent("compare timings -m ci", other)
     check_concurrent(other, "compare timings -m ci")
   })
-}
-
-// Writes a history that has just `sort`.
-fn write_sort(runs: [[Int; 3]?], references: [Text], noise: Int = 0, ceiling: Int = 0) {
-  sort = saved_series(runs, references, noise, ceiling)
-  write_file(".creepwatch/ci.json", `{"name":"ci","benchmarks":{"sort":` + sort + "}}")
 }
 
 fn replace_build(build: Str, input: Str) -> CommandResult {
@@ -960,15 +898,15 @@ test "a replacement takes the place of a build's runs, for its own benchmarks" w
 
 test "a replacing run is never a retry, and one that it threw away is new again" with scenarios {
   with_tool(() => {
-    first = record_builds(1, [100])
+    original = record_builds(1, [100])
     once = saved()
-    second = record_builds(1, [90])
+    rerun = record_builds(1, [90])
     for _ in 0..2 {
-      expect replace_build("b1", "sort 100ms 100ms 100ms") == first
+      expect replace_build("b1", "sort 100ms 100ms 100ms") == original
       expect saved() == once
     }
 
-    expect record_builds(1, [90]) == second and second.stderr == ""
+    expect record_builds(1, [90]) == rerun and rerun.stderr == ""
     expect record_builds(1, [100]).stderr == "creepwatch: ignored 1 repeated run\n"
   })
 }
@@ -976,7 +914,7 @@ test "a replacing run is never a retry, and one that it threw away is new again"
 test "a replacement can confirm an improvement" with scenarios {
   with_tool(() => {
     runs = flat(5, 100_000) + flat(2, 80_000) + flat(1, 100_000) + flat(2, 80_000)
-    write_sort(runs, [saved_reference(100_000, 100_000)])
+    write_history([("sort", saved_series(runs, [first(100_000)]))])
     stdout = """
       machine ci
       benchmark  build   median  reference  change  noise  verdict
@@ -1002,7 +940,7 @@ test "a replacement with a mistake is refused whole" with scenarios {
 test "a first reference is corrected in place, and the same builds vote on it" with scenarios {
   with_tool(() => {
     runs = flat(3, 110_000) + flat(2, 100_000) + flat(3, 110_000)
-    write_sort(runs, [saved_reference(110_000, 110_000)])
+    write_history([("sort", saved_series(runs, [first(110_000)]))])
     stdout = """
       machine ci
       benchmark  build   median  reference  change  noise  verdict
@@ -1034,10 +972,8 @@ test "a first reference is corrected in place, and the same builds vote on it" w
 
 test "a lowered reference is corrected too" with scenarios {
   with_tool(() => {
-    write_sort(flat(5, 100_000) + flat(3, 80_000) + flat(2, 78_000), [
-      saved_reference(100_000, 100_000),
-      saved_reference(80_000, 80_000, 10, `"improved"`),
-    ])
+    runs = flat(5, 100_000) + flat(3, 80_000) + flat(2, 78_000)
+    write_history([("sort", saved_series(runs, [first(100_000), improved(80_000, 10)]))])
     stdout = """
       machine ci
       benchmark  build   median  reference  change  noise  verdict
@@ -1092,7 +1028,8 @@ test "whatever fails, a replacement and its correction are saved whole or not at
 test "a reverted slowdown doesn't pass when it's proposed again" with scenarios {
   with_tool(() => {
     slow = List.filled(25, some([110_001, 151_000, 200_000]))
-    write_sort(flat(10, 100_000) + slow + flat(4, 100_000), [saved_reference(100_000, 100_000)])
+    runs = flat(10, 100_000) + slow + flat(4, 100_000)
+    write_history([("sort", saved_series(runs, [first(100_000)]))])
     expect_ending(
       record_builds(40, [100]),
       0,
@@ -1123,7 +1060,7 @@ test "a history that was saved with inflated noise recovers at its next build" w
       some([98_001, grown(100_000.0, 1.0035, builds), grown(102_000.0, 1.007, builds)])
     })
 
-    write_sort(runs, [saved_reference(100_000, 100_000)], noise: 793_818, ceiling: 798_128)
+    write_history([("sort", saved_series(runs, [first(100_000)], 793_818, 798_128))])
     stdout = """
       machine ci
       benchmark  build   median  reference   change  noise  verdict
@@ -1194,16 +1131,10 @@ test "no build is blamed for a reference that was kept from older timings" with 
 test "a step among a reference's builds is still named, beside a reference that was kept"
     with scenarios {
   with_tool(() => {
-    references = [
-      saved_reference(100_000, 100_000),
-      saved_reference(50_000, 50_000, 10, `"improved"`),
-    ]
+    references = [first(100_000), improved(50_000, 10)]
     sort = saved_series(flat(12, 100_000), references)
     scan = saved_series(flat(5, 100_000) + flat(2, 50_000) + flat(5, 100_000), references)
-    write_file(
-      ".creepwatch/ci.json",
-      `{"name":"ci","benchmarks":{"sort":` + sort + `,"scan":` + scan + "}}",
-    )
+    write_history([("sort", sort), ("scan", scan)])
     stdout = """
       machine ci
       benchmark  build   median  reference   change  noise  verdict
