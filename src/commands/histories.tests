@@ -80,3 +80,10 @@ pub fn accepted(level: Int, builds_seen: Int, reason: Str, step_at: Text?) -> Sa
 }
 
 fn picoseconds(microseconds: Int) -> Int { microseconds * 1_000_000 }
+
+// Steps to 120ms, which was accepted with a zero-width space as its reason, and then to 150ms.
+pub fn write_unreadable_acceptance() {
+  runs = flat(5, 100_000) + flat(3, 120_000) + flat(3, 150_000)
+  references = [first(100_000), accepted(120_000, 8, "\u{200b}", step_at: "b6")]
+  write_history([("sort", saved_series(runs, references))])
+}
