@@ -1,7 +1,7 @@
 // Tests `accept`.
 import server/scenarios { CommandResult, run_command }
 import ../main { anchor, expect_ending, record_builds, refusal, saved, with_tool }
-import ./histories { Timings, first, saved_series, write_history }
+import ./histories { Timings, accepted, first, flat, saved_series, write_history }
 
 test "accepting a slowdown raises one machine's reference" with scenarios {
   with_tool(() => {
@@ -32,6 +32,22 @@ test "an acceptance needs a reason, and a slowdown in every benchmark named" wit
     expect run_command("accept sort -m cj -r why")
       == refusal("nothing has been recorded for the machine cj")
     expect saved() == before
+  })
+}
+
+test "after a partial fix, it's the slowdown's level that's accepted" with scenarios {
+  with_tool(() => {
+    sort = flat(5, 100_000) + flat(3, 200_000) + flat(1, 110_000)
+    write_history([
+      ("sort", saved_series(sort, [first(100_000)])),
+      ("scan", saved_series(flat(9, 10_000), [first(10_000)])),
+    ])
+    expect run_command("accept sort scan -m ci -r 'partly fixed'")
+      == refusal("scan has no confirmed slowdown to accept")
+
+    raised = "reference raised, 100.0ms -> 200.0ms (+100.0%), for a step at build b6: partly fixed"
+    expect run_command("accept sort -m ci -r 'partly fixed'")
+      == CommandResult { stdout: "sort: {raised}\n" }
   })
 }
 
@@ -90,5 +106,28 @@ test "after an acceptance, a further step raises an alarm despite cold timings" 
 
       """
     expect run_command("record -m ci -b b13", input) == CommandResult { exit_code: 1, stdout }
+  })
+}
+
+// Of b4 to b8, all of sort's are now slow against the accepted level, but two of scan's aren't.
+test "an accepted reference's five builds are the last five when it was accepted" with scenarios {
+  with_tool(() => {
+    references = [first(100_000), accepted(120_000, 8, "checks bounds", step_at: "b6")]
+    write_history([
+      ("sort", saved_series(flat(3, 100_000) + flat(7, 150_000), references)),
+      ("scan", saved_series(flat(5, 100_000) + flat(5, 150_000), references)),
+    ])
+    stdout = """
+      machine ci
+      benchmark  build   median  reference  change  noise  verdict
+      sort       b11    150.0ms    120.0ms  +25.0%   0.0%  SLOWER
+      scan       b11    150.0ms    120.0ms  +25.0%   0.0%  SLOWER
+
+      sort: 120.0ms -> 150.0ms (+25.0%), a reference kept from older timings. Fix it, or accept it.
+      scan: 120.0ms -> 150.0ms (+25.0%), a step at build b6. Fix it, or accept it.
+
+      """
+    input = "sort 150ms 150ms 150ms\nscan 150ms 150ms 150ms\n"
+    expect run_command("record -m ci -b b11", input) == CommandResult { exit_code: 1, stdout }
   })
 }

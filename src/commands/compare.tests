@@ -141,6 +141,41 @@ test "a stray in a run or in the base keeps a change from an alarm" with scenari
   })
 }
 
+// parse's base is slow against its reference, but not by the ceilings. sort's second run is slow
+// against the reference, but not against the base.
+test "a base is slow by the usual noise, and a run is slow against the baseline" with scenarios {
+  with_tool(() => {
+    parse: List<Timings> = [
+      [98_000, 100_000, 103_000],
+      [99_000, 101_000, 104_000],
+      [97_000, 99_000, 102_000],
+      [98_000, 100_000, 104_000],
+      [99_000, 100_500, 103_000],
+      [119_000, 120_000, 121_000],
+    ]
+    write_history([
+      ("parse", saved_series(parse, [first(100_000, ceiling: 100_500)], 54_185, 98_465)),
+      ("sort", saved_series(flat(5, 100_000) + flat(1, 110_000), [first(100_000)])),
+    ])
+    for at, time in [120, 111, 120, 120] {
+      write_file("run{at + 1}", "parse 120ms 120ms 120ms\nsort {time}ms {time}ms {time}ms\n")
+    }
+
+    stdout = """
+      machine ci
+      benchmark  base  runs   median  vs-base  vs-reference  noise  verdict
+      parse      b6       4  120.0ms     0.0%        +20.0%   5.4%  steady
+      sort       b6       4  120.0ms    +9.1%        +20.0%   0.0%  SLOWER
+
+      parse: was already slower at b6.
+      sort: 110.0ms -> 120.0ms (+9.1%), slow in 3 of 4 runs.
+
+      """
+    expect run_command("compare run1 run2 run3 run4 -m ci")
+      == CommandResult { exit_code: 1, stdout }
+  })
+}
+
 test "five runs settle a doubt" with scenarios {
   with_change(() => {
     stdout = """

@@ -1,5 +1,5 @@
 // Tests `record`: its verdicts, then retries, and then mistakes.
-import server/scenarios { CommandResult, run_command }
+import server/scenarios { CommandResult, run_command, write_file }
 import ../main { Few, anchor, expect_ending, record_builds, refusal, saved, with_tool }
 import ./histories { Timings, first, saved_series, write_history, write_unreadable_acceptance }
 
@@ -15,6 +15,19 @@ test "a benchmark is learned, and then judged" with scenarios {
       0,
       "sort       b6     101.0ms    100.0ms   +1.0%   0.0%  steady",
     )
+  })
+}
+
+test "a benchmark's lines in a file add up to one run, in any units" with scenarios {
+  with_tool(() => {
+    write_file("timings", "# a note\nsort 4ms 1000us\n\nsort 0.003s 2000000ns\n")
+    stdout = """
+      machine ci
+      benchmark  build   median  reference  change  noise  verdict
+      sort       b1     2.000ms          -       -      -  learning (1 of 5)
+
+      """
+    expect run_command("--data bench record timings -m ci -b b1") == CommandResult { stdout }
   })
 }
 
@@ -175,6 +188,24 @@ test "a history that was saved with inflated noise recovers at its next build" w
 
       """
     expect run_command("record -m ci -b b210", input: "sort 98.001ms 201.12931ms 411.617928ms\n")
+      == CommandResult { exit_code: 1, stdout }
+  })
+}
+
+test "a step that passed as a coarse timer's tick has its alarm at b40" with scenarios {
+  with_tool(() => {
+    runs = List.filled<Timings>(10, [20_000, 10_000, 10_000])
+      + List.filled<Timings>(29, [38_000, 19_000, 19_000])
+    write_history([("sort", saved_series(runs, [first(10_000)], 550_000, 550_000))])
+    stdout = """
+      machine ci
+      benchmark  build   median  reference  change  noise  verdict
+      sort       b40    19.00ms    10.00ms  +90.0%   2.9%  SLOWER
+
+      sort: 10.00ms -> 19.00ms (+90.0%), a step at build b11. Fix it, or accept it.
+
+      """
+    expect run_command("record -m ci -b b40", input: "sort 38ms 19ms 19ms\n")
       == CommandResult { exit_code: 1, stdout }
   })
 }
