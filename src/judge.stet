@@ -25,7 +25,7 @@ pub type Finding =
   | maybe_slower
   | maybe_fixed    // A rule holds, but the latest build is fine.
   | likely_slower  // A rule holds, but it might not if one timing were different.
-  | slower         // This is the alarm.
+  | slower         // A rule holds. From `Series.finding` or `change.verdict`, this is the alarm.
 
 // True if there's no sign of a slowdown.
 pub fn Finding.is_calm(self) -> Bool { self is :steady | :maybe_faster }
@@ -59,10 +59,14 @@ fn Yardstick.missing_votes(self, voters: [Timing], rule: Rule) -> Int {
 
 // `voters` are the builds since the reference was set, oldest first. `latest` is the last of them,
 // or if there are none yet, the last build that the reference was made from.
+//
+// `:slower` isn't an alarm yet. `Yardsticks.judge` and then `Series.finding` each turn it into
+// `:likely_slower` if one timing could have caused it.
 pub fn Yardstick.judge(self, voters: [Timing], latest: Timing) -> Finding {
-  // An alarm takes three builds that are each over 2% slower than the reference.
+  // A slowdown takes three builds that are each over 2% slower than the reference.
   claim if result is :slower { voters.count(median => 100 * median > 102 * @reference) >= 3 }
 
+  // One that lasts is found whatever came before it, and so however slowly it crept in.
   claim if @is_lasting(voters) and latest == voters[voters.size - 1] { result is :slower }
 
   missing = min(@missing_votes(voters, :sharp), @missing_votes(voters, :sustained))
@@ -97,20 +101,15 @@ pub fn Yardstick.shows_slowdown(self, voters: [Timing]) -> Bool {
     and voters.last_items(2).any(median => @is_slow(median, :sustained))
 }
 
-// Returns the new reference, if the last builds confirm an improvement.
-pub fn Yardstick.improvement(self, voters: [Timing]) -> Timing? {
-  claim if result is some(level) {
-    level < @reference and voters.count(median => median <= level) >= 3
-  }
-
+// True if the last builds show an improvement, taking each at its median.
+pub fn Yardstick.shows_improvement(self, voters: [Timing]) -> Bool {
   // That's when each of the last five is over 2% and over two deviations faster.
-  claim (result is not none)
+  claim result
     == (voters.size >= 5
       and voters.last_items(5).all(median => is_faster(median, @reference, @noise)))
 
   recent = voters.last_items(reference_builds)
-  if recent.size < reference_builds { return none }
-  if recent.all(median => @is_fast(median, :sustained)) { run.median(recent) } else { none }
+  recent.size == reference_builds and recent.all(median => @is_fast(median, :sustained))
 }
 
 // Returns how slow the benchmark is now, going by those of the last builds that are slow. Either
@@ -129,7 +128,7 @@ pub fn Yardstick.slow_count(self, medians: [Timing]) -> Int {
 }
 
 // One stray timing can move the reference and the noise, and so all the votes at once. `lenient`
-// has the most that each could be without it, and only that can raise an alarm.
+// has the most that each could be without it, so a slowdown is only `:slower` if that finds it too.
 pub data Yardsticks { usual: Yardstick, lenient: Yardstick }
 
 pub fn Yardsticks.judge(self, voters: [Timing], latest: Timing) -> Finding {
@@ -150,10 +149,9 @@ pub fn Yardsticks.judge(self, voters: [Timing], latest: Timing) -> Finding {
 pub fn Yardsticks.is_improved(self, voters: [Timing], highest: [Timing]) -> Bool {
   // The reference's ceiling isn't used, since that would make an improvement easier.
   yardstick = Yardstick { reference: @usual.reference, noise: @lenient.noise }
-  if yardstick.improvement(voters) is none { return false }
+  if not yardstick.shows_improvement(voters) { return false }
 
-  yardstick.improvement(highest) is not none
-    or yardstick.improvement(voters[..voters.size - 1]) is not none
+  yardstick.shows_improvement(highest) or yardstick.shows_improvement(voters[..voters.size - 1])
 }
 
 // This time is over 2% and over `millionths` slower than the reference.
@@ -240,7 +238,7 @@ pub proof fn votes_keep_order(
   }
 }
 
-// Whatever one build measures, it can't make the difference between calm and an alarm.
+// Whatever one build measures, it can't make the difference between calm and `:slower`.
 pub proof fn one_build_cannot_decide(
   yardstick: Yardstick,
   voters: [Timing],
@@ -341,16 +339,4 @@ proof fn slow_builds_are_among_all(yardstick: Yardstick, voters: [Timing], level
   if voters.size > 0 {
     slow_builds_are_among_all(yardstick, voters[..voters.size - 1], level)
   }
-}
-
-// Three builds in a row that are slower by over 2% and by over three deviations raise an alarm,
-// whatever came before them. So it doesn't matter how slowly the benchmark got there.
-pub proof fn lasting_slowdown_is_caught(yardstick: Yardstick, voters: [Timing]) {
-  require voters.size >= 3
-  require every at in voters.size - 3..voters.size {
-    100 * voters[at] > 102 * yardstick.reference
-      and 1_000_000 * voters[at] > (1_000_000 + 3 * yardstick.noise) * yardstick.reference
-  }
-
-  claim yardstick.judge(voters, voters[voters.size - 1]) is :slower
 }

@@ -30,22 +30,22 @@ test "2% is ignored even with no noise" {
   expect quiet.after(List.filled(3, 1021)) == :slower
 }
 
-test "one good build doesn't clear an alarm" {
+test "one good build doesn't clear a slowdown" {
   expect noisy.after([1100, 1100, 1100, 1000]) == :maybe_fixed
 }
 
 test "an improvement takes five fast builds in a row" {
   expect noisy.after([900]) == :maybe_faster
-  expect noisy.improvement([900, 900, 900, 900]) is none
-  expect noisy.improvement([900, 900, 962, 900, 900]) is none
-  expect noisy.improvement([1000, 961, 1, 910, 920, 900]) == 910
+  expect not noisy.shows_improvement([900, 900, 900, 900])
+  expect not noisy.shows_improvement([900, 900, 962, 900, 900])
+  expect noisy.shows_improvement([1000, 961, 1, 910, 920, 900])
 }
 
 test "the slow level leaves out the builds before the step" {
   expect noisy.slow_level([1000, 1000, 1210, 1190, 1200]) == 1200
 }
 
-test "every alarm has a slow level" (steps: List<u8>) {
+test "every slowdown has a slow level" (steps: List<u8>) {
   voters: List<Timing> = steps.map(step => 1030 + Int(step % 4) * 15)
   if not voters.is_empty() and noisy.after(voters) is :slower {
     expect noisy.slow_level(voters) > 1040

@@ -31,6 +31,11 @@ test "a confirmed improvement lowers the reference, and losing it is a slowdown"
   expect history.finding() == :slower
 }
 
+test "a lowered reference is the median of the last five builds" {
+  history = anchored([1000, 961, 1, 910, 920, 900])
+  expect reference_from(history.builds, :improved).level == 910_000
+}
+
 test "measuring one build many times confirms nothing" {
   var history = anchored([])
   time = each(500, 2000)
