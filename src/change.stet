@@ -1,5 +1,5 @@
 // Judges a change that isn't in the history, by comparing runs of it with its base.
-part proofs/change
+part proofs/change, specs/change
 
 import ./judge { Finding, Yardstick, Yardsticks }
 import ./name { Name }
@@ -131,73 +131,3 @@ pub fn was_already_slower(base: Base) -> Bool { base.yardsticks.usual.is_slow(ba
 
 // The median of the runs' medians.
 pub fn median(runs: Runs) -> Timing { run.median(runs.map(timings => run.median(timings))) }
-
-// These are the verdicts in README.md, of which the first that fits applies.
-spec fn is_finding_for(base: Base, runs: [Run], found: Finding) -> Bool {
-  (usual, lenient) = (base.yardsticks.usual, base.yardsticks.lenient)
-  slow = slow_runs(runs, max(usual.reference, base.median), usual.noise)
-  if are_enough(slow, runs.size) {
-    ceiling = max(lenient.reference, base.highest_median)
-    return found
-      == if outlasts_a_stray(runs, ceiling, lenient.noise) { :slower } else { :likely_slower }
-  }
-
-  if runs.size < 5 and slow >= runs.size - slow { return found is :maybe_slower }
-  if 2 * fast_runs(runs, base.median, usual.noise) > runs.size { return found is :maybe_faster }
-  found is :steady
-}
-
-spec fn are_enough(slow: Int, runs: Int) -> Bool { slow >= 3 and slow > runs - slow }
-
-// Enough runs are slow, whichever one is forgiven a timing.
-spec fn outlasts_a_stray(runs: [Run], level: Int, deviation: Int) -> Bool {
-  every doubted in runs {
-    are_enough(
-      slow_runs(runs, level, deviation)
-        - Int(is_mostly_slow(doubted, level, deviation, 0))
-        + Int(is_mostly_slow(doubted, level, deviation, 1)),
-      runs.size,
-    )
-  }
-}
-
-spec fn slow_runs(runs: [Run], level: Int, deviation: Int) -> Int {
-  runs.count(timings => is_mostly_slow(timings, level, deviation, 0))
-}
-
-spec fn fast_runs(runs: [Run], level: Int, deviation: Int) -> Int {
-  runs.count(timings => is_half_fast(timings, level, deviation))
-}
-
-// Most timings are over 2% and over three deviations slower, even if `forgiven` of them weren't.
-spec fn is_mostly_slow(timings: [Timing], level: Int, deviation: Int, forgiven: Int) -> Bool {
-  2 * (timings.count(time => judge.is_slower(time, level, 3 * deviation)) - forgiven) > timings.size
-}
-
-// The level is over 2% and over three deviations slower than at least half of the timings.
-spec fn is_half_fast(timings: [Timing], level: Int, deviation: Int) -> Bool {
-  2 * timings.count(time => judge.is_slower(level, time, 3 * deviation)) >= timings.size
-}
-
-// A timing is slow exactly when all those from its rank up are.
-proof fn slow_rank(timings: [Timing], position: Int, value: Int, level: Int, millionths: Int) {
-  require rank.is_nth(timings, position, value)
-
-  spec slow = timings.count(time => judge.is_slower(time, level, millionths))
-  claim judge.is_slower(value, level, millionths) == (slow >= timings.size - position)
-
-  if judge.is_slower(value, level, millionths) {
-    prove slow + timings.count(time => time < value) >= timings.size
-  }
-}
-
-// A run that's slow by a higher level and more noise is slow by these.
-proof fn slow_runs_stay_slow(runs: [Run], level: Int, deviation: Int, higher: Int, wider: Int) {
-  require 0 <= level <= higher, 0 <= deviation <= wider
-  claim slow_runs(runs, level, deviation) >= slow_runs(runs, higher, wider)
-
-  if runs.size > 0 {
-    last = runs.size - 1
-    slow_runs_stay_slow(runs[..last], level, deviation, higher, wider)
-  }
-}

@@ -1,4 +1,5 @@
-// Proves that one stray timing can't raise an alarm about a change.
+// Proves that one stray timing can't raise an alarm about a change, and ends with the lemmas that
+// change.stet's own claims use.
 part of change
 
 // Rule 2: if there's an alarm with a stray in the history, in a run or in both, a slowdown is named
@@ -81,5 +82,28 @@ proof fn slow_timings_stay_slow(
   if timings.size > 0 {
     last = timings.size - 1
     slow_timings_stay_slow(timings[..last], others[..last], stray, level, deviation, higher, wider)
+  }
+}
+
+// A timing is slow exactly when all those from its rank up are.
+proof fn slow_rank(timings: [Timing], position: Int, value: Int, level: Int, millionths: Int) {
+  require rank.is_nth(timings, position, value)
+
+  spec slow = timings.count(time => judge.is_slower(time, level, millionths))
+  claim judge.is_slower(value, level, millionths) == (slow >= timings.size - position)
+
+  if judge.is_slower(value, level, millionths) {
+    prove slow + timings.count(time => time < value) >= timings.size
+  }
+}
+
+// A run that's slow by a higher level and more noise is slow by these.
+proof fn slow_runs_stay_slow(runs: [Run], level: Int, deviation: Int, higher: Int, wider: Int) {
+  require 0 <= level <= higher, 0 <= deviation <= wider
+  claim slow_runs(runs, level, deviation) >= slow_runs(runs, higher, wider)
+
+  if runs.size > 0 {
+    last = runs.size - 1
+    slow_runs_stay_slow(runs[..last], level, deviation, higher, wider)
   }
 }
