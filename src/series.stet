@@ -1,5 +1,7 @@
 // The history of one benchmark on one machine.
-part base, proofs/bases, proofs/replacing, proofs/strays
+part base
+part specs/series
+part proofs/series, proofs/bases, proofs/replacing, proofs/strays
 
 import json { Json }
 import unicode
@@ -90,13 +92,6 @@ pub type Series {
 pub Series is Json
 
 pub fn Series.new() -> Series { Series {} }
-
-// True if each build has one place, and so one vote.
-pub spec fn Series.has_each_build_once(self) -> Bool {
-  every at in 0..@builds.size {
-    every earlier in 0..at { @builds[earlier].name != @builds[at].name }
-  }
-}
 
 // Recording never repeats a build, but a history file that was merged or edited may.
 pub fn Series.repeated_build(self) -> Name? {
@@ -678,447 +673,4 @@ pub fn Series.accept(edit self, reason: NewReason) {
   cause = Cause.accepted(Acceptance { reason, slowdown })
   ceiling = @highest_slow_level()
   @references.push(Reference { level, builds_seen: @builds.size, cause, ceiling })
-}
-
-spec fn Series.has_noise(self, learned: Learned) -> Bool {
-  @noise == learned.estimate and @noise_ceiling == learned.ceiling
-}
-
-spec fn Series.level(self) -> Int { @references.last()?.level else 0 }
-
-spec fn Series.level_ceiling(self) -> Int { max(@level(), @references.last()?.ceiling else 0) }
-
-spec fn Series.has_lasting_slowdown(self, level: Int, deviation: Int) -> Bool {
-  ends_slow(@recent_builds(), 3, level, 3 * deviation)
-    or ends_slow(@recent_builds(), 8, level, 2 * deviation)
-}
-
-// A lasting slowdown, with a slow build to spare, or else a slow timing to spare in each build.
-spec fn has_vote_to_spare(builds: [Build], level: Int, deviation: Int) -> Bool {
-  ends_slow(builds, 4, level, 3 * deviation)
-    or ends_slow(builds, 9, level, 2 * deviation)
-    or ends_surely_slow(builds, 3, level, 3 * deviation)
-    or ends_surely_slow(builds, 8, level, 2 * deviation)
-}
-
-// In each of the last `count` builds, most timings are slower by over 2% and over `millionths`.
-spec fn ends_slow(builds: [Build], count: Int, level: Int, millionths: Int) -> Bool {
-  0 <= count <= builds.size and every at in builds.size - count..builds.size {
-    is_mostly_slow(builds[at], level, millionths)
-  }
-}
-
-// And most would still be, if one of them weren't.
-spec fn ends_surely_slow(builds: [Build], count: Int, level: Int, millionths: Int) -> Bool {
-  0 <= count <= builds.size and every at in builds.size - count..builds.size {
-    is_surely_slow(builds[at], level, millionths)
-  }
-}
-
-spec fn is_mostly_slow(build: Build, level: Int, millionths: Int) -> Bool {
-  timings = all_timings(build)
-  2 * timings.count(time => judge.is_slower(time, level, millionths)) > timings.size
-}
-
-spec fn is_surely_slow(build: Build, level: Int, millionths: Int) -> Bool {
-  timings = all_timings(build)
-  2 * (timings.count(time => judge.is_slower(time, level, millionths)) - 1) > timings.size
-}
-
-spec fn surely_slow_count(builds: [Build], level: Int, deviation: Int) -> Int {
-  builds.count(build => is_surely_slow(build, level, 2 * deviation))
-}
-
-// `count` of these builds have most of their timings at this level or slower, or would have if just
-// one timing were different.
-spec fn is_within_a_stray(builds: [Build], count: Int, level: Int) -> Bool {
-  builds.count(build => reaches(build, level, 0)) >= count - 1
-    and builds.count(build => reaches(build, level, 1)) >= count
-}
-
-// Three of these builds have most of their timings at this level or slower, or would have if just
-// two timings were different.
-spec fn is_within_two_strays(builds: [Build], level: Int) -> Bool {
-  reaching = builds.count(build => reaches(build, level, 0))
-  (reaching >= 2 and builds.count(build => reaches(build, level, 2)) >= 3)
-    or (reaching >= 1 and builds.count(build => reaches(build, level, 1)) >= 3)
-}
-
-spec fn reaches(build: Build, level: Int, strays: Int) -> Bool {
-  timings = all_timings(build)
-  2 * (timings.count(time => time >= level) + strays) > timings.size
-}
-
-// Five fast builds since the reference, that each have a fast timing to spare, or else six.
-spec fn has_improved(builds: [Build], reference: Reference, deviation: Int) -> Bool {
-  since = builds.size - reference.builds_seen
-  (since >= 5 and every at in builds.size - 5..builds.size {
-    is_surely_fast(builds[at], reference.level, deviation)
-  })
-    or (since >= 6 and every at in builds.size - 6..builds.size {
-      is_half_fast(builds[at], reference.level, deviation)
-    })
-}
-
-// At least half the timings are faster by over 2% and over two deviations.
-spec fn is_half_fast(build: Build, level: Int, deviation: Int) -> Bool {
-  timings = all_timings(build)
-  2 * timings.count(time => judge.is_faster(time, level, deviation)) >= timings.size
-}
-
-// And half would still be, if one of them weren't.
-spec fn is_surely_fast(build: Build, level: Int, deviation: Int) -> Bool {
-  timings = all_timings(build)
-  2 * (timings.count(time => judge.is_faster(time, level, deviation)) - 1) >= timings.size
-}
-
-// The last ten builds, leaving out any that were there when the reference was set.
-spec fn Series.recent_builds(self) -> [Build] {
-  reference = @references.last() else return []
-  @builds[max(reference.builds_seen, @builds.size - 10)..]
-}
-
-spec fn has_two_fast(build: Build, reference: Int) -> Bool {
-  all_timings(build).count(time => 102 * time < 100 * reference) >= 2
-}
-
-spec fn has_two_slow(build: Build, reference: Int) -> Bool {
-  all_timings(build).count(time => 100 * time > 102 * reference) >= 2
-}
-
-spec fn has_two_as_fast(build: Build, reference: Int) -> Bool {
-  all_timings(build).count(time => time <= reference) >= 2
-}
-
-// This has every run of `was`, under the same build, and at most one more build.
-pub spec fn Series.keeps_runs_of(self, was: Series) -> Bool {
-  opaque
-
-  was.builds.size <= @builds.size <= was.builds.size + 1 and every at, build in was.builds {
-    @builds[at].name == build.name and runs_of(build).is_prefix_of(runs_of(@builds[at]))
-  }
-}
-
-// This has the builds of `was`, except that the one of this name has just this run, or is added.
-pub spec fn Series.is_replacement_of(self, was: Series, build_name: Name, timings: Run) -> Bool {
-  replaced = Build { name: build_name, first_run: timings, reruns: [] }
-  at = was.builds.find_where(build => build.name == build_name)
-    else return @builds == was.builds + [replaced]
-  @builds == was.builds.with_item_at(at, replaced)
-}
-
-// If `was` is a first or a lowered reference, and the replaced build is one of its five, then it
-// falls to the highest that one timing could take their median, and its ceiling to the highest that
-// two could. Each stays if it's lower already, and any other reference is unchanged.
-spec fn follows_builds(now: Reference, was: Reference, builds: [Build], replaced: Int?) -> Bool {
-  if was.cause is :first | :improved
-      and replaced is some(at)
-      and was.builds_seen - 5 <= at < was.builds_seen {
-    basis = basis_of(was, builds)
-    now.builds_seen == was.builds_seen
-      and now.cause == was.cause
-      and basis.size == 5
-      and now.level == min(was.level, highest_level(basis))
-      and now.ceiling == min(max(was.level, was.ceiling else 0), highest_level_with_two(basis))
-  } else {
-    now == was
-  }
-}
-
-// Each of these five builds is over 2% and over three deviations slower than the reference, and
-// this level isn't that much slower than their median.
-spec fn are_as_slow(basis: [Build], reference: Int, level: Int, deviation: Int) -> Bool {
-  basis.size == 5
-    and basis.all(build => is_mostly_slow(build, reference, 3 * deviation))
-    and not judge.is_slower(level, run.median(medians(basis)), 3 * deviation)
-}
-
-spec fn basis_of(reference: Reference, builds: [Build]) -> [Build] {
-  builds.first_items(reference.builds_seen).last_items(5)
-}
-
-spec fn is_made_from(reference: Reference, basis: [Build]) -> Bool {
-  basis.size == 5
-    and reference.level == run.median(medians(basis))
-    and reference.ceiling == highest_level(basis)
-}
-
-pub spec fn runs_of(build: Build) -> [Run] { [build.first_run] + build.reruns }
-
-spec fn all_timings(build: Build) -> [Timing] {
-  build.first_run + build.reruns.flat_map(rerun => rerun)
-}
-
-// Half of the build's timings are on each side of this one, and so at least two are.
-spec fn is_median(build: Build, median: Int) -> Bool {
-  timings = all_timings(build)
-  timings.size >= 3
-    and 2 * timings.count(time => time <= median) >= timings.size
-    and 2 * timings.count(time => time >= median) > timings.size
-}
-
-// This timing comes `offset` places after the median.
-spec fn is_beside_median(build: Build, offset: Int, time: Int) -> Bool {
-  rank.is_nth(all_timings(build), (all_timings(build).size - 1) / 2 + offset, time)
-}
-
-// A build of three timings has none there, and so this is the longest that there could be.
-spec fn is_two_after_median(build: Build, time: Int) -> Bool {
-  if all_timings(build).size == 3 {
-    time == Int.max_value()
-  } else {
-    is_beside_median(build, 2, time)
-  }
-}
-
-spec fn are_medians(builds: [Build], times: [Timing]) -> Bool {
-  times.size == builds.size and every at, build in builds { is_median(build, times[at]) }
-}
-
-proof fn votes_are_backed(builds: [Build], times: [Timing], level: Int) {
-  require are_medians(builds, times)
-  claim builds.count(build => has_two_slow(build, level))
-    >= times.count(time => 100 * time > 102 * level)
-  claim builds.count(build => has_two_as_fast(build, level)) >= times.count(time => time <= level)
-
-  if times.size > 0 {
-    votes_are_backed(builds[..builds.size - 1], times[..times.size - 1], level)
-  }
-}
-
-proof fn median_is_unique(build: Build, one: Int, other: Int) {
-  require is_median(build, one), is_median(build, other)
-  claim one == other
-}
-
-proof fn slow_median(build: Build, median: Int, level: Int, millionths: Int) {
-  require is_median(build, median)
-  claim is_mostly_slow(build, level, millionths) == judge.is_slower(median, level, millionths)
-}
-
-proof fn slow_lowest_median(build: Build, lowest: Int, level: Int, millionths: Int) {
-  require is_beside_median(build, -1, lowest)
-  claim if is_surely_slow(build, level, millionths) { judge.is_slower(lowest, level, millionths) }
-}
-
-proof fn slow_builds_vote(builds: [Build], times: [Timing], yardstick: Yardstick) {
-  require are_medians(builds, times)
-
-  spec level = yardstick.reference
-  claim if ends_slow(builds, 3, level, 3 * yardstick.noise)
-      or ends_slow(builds, 8, level, 2 * yardstick.noise) {
-    yardstick.is_lasting(times)
-  }
-
-  prove every at, build in builds {
-    if is_mostly_slow(build, level, 3 * yardstick.noise) {
-      judge.is_slower(times[at], level, 3 * yardstick.noise)
-    }
-  } by {
-    slow_median(build, times[at], level, 3 * yardstick.noise)
-  }
-
-  // The same holds for the sustained rule.
-  prove every at, build in builds {
-    if is_mostly_slow(build, level, 2 * yardstick.noise) {
-      judge.is_slower(times[at], level, 2 * yardstick.noise)
-    }
-  }
-}
-
-proof fn spare_votes_outlast_a_stray(
-  builds: [Build],
-  times: [Timing],
-  lowest: [Timing],
-  yardstick: Yardstick,
-) {
-  require are_medians(builds, times), times.size <= judge.max_voters
-  require lowest.size == builds.size,
-    every at, build in builds { is_beside_median(build, -1, lowest[at]) }
-
-  spec level = yardstick.reference
-  spec sharp = 3 * yardstick.noise
-  spec sustained = 2 * yardstick.noise
-  claim if has_vote_to_spare(builds, level, yardstick.noise) {
-    every at in 0..times.size { yardstick.shows_slowdown(times.with_item_at(at, lowest[at])) }
-  }
-
-  all_are_slow_alike(builds, times, lowest, level, sharp)
-  all_are_slow_alike(builds, times, lowest, level, sustained)
-  prove every at in 0..times.size {
-    if judge.are_last_slower(times, 4, level, sharp)
-        or judge.are_last_slower(times, 9, level, sustained)
-        or yardstick.is_lasting(times.with_item_at(at, lowest[at])) {
-      yardstick.shows_slowdown(times.with_item_at(at, lowest[at]))
-    }
-  } by {
-    judge.spare_vote_is_enough(yardstick, times, times.with_item_at(at, lowest[at]), at)
-  }
-}
-
-proof fn all_are_slow_alike(
-  builds: [Build],
-  times: [Timing],
-  lowest: [Timing],
-  level: Int,
-  millionths: Int,
-) {
-  require are_medians(builds, times), lowest.size == builds.size
-  require every at, build in builds { is_beside_median(build, -1, lowest[at]) }
-  claim every at, build in builds {
-    (not is_mostly_slow(build, level, millionths) or judge.is_slower(times[at], level, millionths))
-      and (not is_surely_slow(build, level, millionths)
-        or judge.is_slower(lowest[at], level, millionths))
-  } by {
-    slow_median(build, times[at], level, millionths)
-    slow_lowest_median(build, lowest[at], level, millionths)
-  }
-}
-
-proof fn surely_slow_builds_are_counted(builds: [Build], lowest: [Timing], yardstick: Yardstick) {
-  require lowest.size == builds.size <= judge.max_voters
-  require every at, build in builds { is_beside_median(build, -1, lowest[at]) }
-  claim surely_slow_count(builds, yardstick.reference, yardstick.noise)
-    <= yardstick.slow_count(lowest)
-
-  if builds.size > 0 {
-    last = builds.size - 1
-    slow_lowest_median(builds[last], lowest[last], yardstick.reference, 2 * yardstick.noise)
-    surely_slow_builds_are_counted(builds[..last], lowest[..last], yardstick)
-  }
-}
-
-proof fn medians_reach(build: Build, median: Int, highest: Int, level: Int) {
-  require is_median(build, median), is_beside_median(build, 1, highest)
-  claim reaches(build, level, 0) == (median >= level)
-  claim reaches(build, level, 1) == (highest >= level)
-
-  spec timings = all_timings(build)
-  prove timings.count(time => time >= level) + timings.count(time => time < level) == timings.size
-  prove if highest >= level {
-    timings.count(time => time < level) <= timings.count(time => time < highest)
-  }
-}
-
-proof fn slower_level_takes_three(basis: [Build], times: [Timing], median: Int, level: Int) {
-  require basis.size == 5, are_medians(basis, times)
-  require times.count(time => time <= median) >= 3, times.count(time => time >= median) >= 3
-  claim (median > level) == (basis.count(build => reaches(build, level + 1, 0)) >= 3)
-
-  medians_are_counted(basis, times, level)
-}
-
-proof fn medians_are_counted(builds: [Build], times: [Timing], level: Int) {
-  require are_medians(builds, times)
-  claim builds.count(build => reaches(build, level + 1, 0)) == times.count(time => time > level)
-
-  if builds.size > 0 {
-    last = builds.size - 1
-    prove reaches(builds[last], level + 1, 0) == (times[last] > level)
-    medians_are_counted(builds[..last], times[..last], level)
-  }
-}
-
-proof fn raised_builds_reach(builds: [Build], times: [Timing], raised: [Timing], level: Int) {
-  require are_medians(builds, times), raised.size == builds.size
-  require every at, build in builds { is_beside_median(build, 1, raised[at]) }
-
-  spec reaching = times.count(time => time >= level)
-  spec nearly = builds.count(build => reaches(build, level, 1))
-  claim builds.count(build => reaches(build, level, 0)) == reaching <= nearly
-  claim every at in 0..times.size {
-    if times[at] < level <= raised[at] { reaching < nearly }
-  }
-
-  if builds.size > 0 {
-    last = builds.size - 1
-    medians_reach(builds[last], times[last], raised[last], level)
-    raised_builds_reach(builds[..last], times[..last], raised[..last], level)
-  }
-}
-
-proof fn reaching_builds_are_counted(
-  builds: [Build],
-  times: [Timing],
-  raised: [Timing],
-  raised_twice: [Timing],
-  level: Timing,
-) {
-  require are_medians(builds, times), raised.size == raised_twice.size == builds.size
-  require every at, build in builds {
-    is_beside_median(build, 1, raised[at]) and is_two_after_median(build, raised_twice[at])
-  }
-
-  claim builds.count(build => reaches(build, level, 0)) == times.count(time => time >= level)
-  claim builds.count(build => reaches(build, level, 1)) == raised.count(time => time >= level)
-  claim builds.count(build => reaches(build, level, 2)) == raised_twice.count(time => time >= level)
-
-  if builds.size > 0 {
-    last = builds.size - 1
-    medians_reach(builds[last], times[last], raised[last], level)
-    spec timings = all_timings(builds[last])
-    if timings.size > 3 {
-      place_is_reached(timings, timings.size / 2 - 1, raised_twice[last], level)
-    }
-
-    reaching_builds_are_counted(
-      builds[..last],
-      times[..last],
-      raised[..last],
-      raised_twice[..last],
-      level,
-    )
-  }
-}
-
-// `time` is in this place, where the slowest is in place 1.
-proof fn place_is_reached(times: [Timing], place: Int, time: Int, level: Int) {
-  require rank.is_nth(times, times.size - place, time)
-  claim (time >= level) == (times.count(each => each >= level) >= place)
-}
-
-proof fn higher_limit_counts_more(times: [Timing], limit: Int, higher: Int) {
-  require limit <= higher
-  claim times.count(time => time <= limit) <= times.count(time => time <= higher)
-}
-
-proof fn fast_median(build: Build, median: Int, level: Int, deviation: Int) {
-  require is_median(build, median), deviation >= 0
-  claim is_half_fast(build, level, deviation) == judge.is_faster(median, level, deviation)
-}
-
-proof fn fast_highest_median(build: Build, highest: Int, level: Int, deviation: Int) {
-  require is_beside_median(build, 1, highest), deviation >= 0
-  claim is_surely_fast(build, level, deviation) == judge.is_faster(highest, level, deviation)
-}
-
-proof fn all_are_fast_alike(
-  builds: [Build],
-  times: [Timing],
-  highest: [Timing],
-  level: Int,
-  deviation: Int,
-) {
-  require are_medians(builds, times), highest.size == builds.size, deviation >= 0
-  require every at, build in builds { is_beside_median(build, 1, highest[at]) }
-  claim every at, build in builds {
-    is_half_fast(build, level, deviation) == judge.is_faster(times[at], level, deviation)
-      and is_surely_fast(build, level, deviation) == judge.is_faster(highest[at], level, deviation)
-  } by {
-    fast_median(build, times[at], level, deviation)
-    fast_highest_median(build, highest[at], level, deviation)
-  }
-}
-
-proof fn improvement_is_backed(builds: [Build], was: Reference, deviation: Int, level: Int) {
-  require has_improved(builds, was, deviation), deviation >= 0
-  require any build in builds.last_items(5) { is_median(build, level) }
-  claim every build in builds.last_items(5) {
-    has_two_fast(build, was.level) and (not is_median(build, level) or level < was.level)
-  } by {
-    prove is_half_fast(build, was.level, deviation)
-    if is_median(build, level) { fast_median(build, level, was.level, deviation) }
-  }
-
-  claim level < was.level
 }
