@@ -3,9 +3,9 @@ import random
 import ./samples { add_run, anchored, exactly, recorded }
 import ./series
 
-// Judges these runs against the latest build.
-fn finding_for(history: Series, runs: Runs) -> Finding {
-  :judged(_, found) = verdict(history, Set(), runs) else panic("it has a reference")
+// Judges these runs against the first of these bases, or with none, against the latest build.
+fn finding_for(history: Series, runs: Runs, bases: [Name] = []) -> Finding {
+  :judged(_, found) = verdict(history, Set.of(bases), runs) else panic("it has that base")
   found
 }
 
@@ -74,7 +74,7 @@ test "the median is that of the runs' medians, and the faster of the middle two"
   expect median([[1, 40, 41], [10, 10, 10, 10, 10], [20, 20, 99], [30, 30, 30]]) == 20
 }
 
-// A slow model of the verdicts, from the ticket's words. It reads a history's saved form.
+// A slow model of the verdicts, from README.md's words. It reads a history's saved form.
 data Saved {
   builds: List<series.Build>,
   references: List<series.Reference>,
@@ -189,15 +189,10 @@ test "the verdicts agree with a slow model, in any order of the runs" (seed: u16
   }
 }
 
-fn finding_at(history: Series, base: Name, runs: Runs) -> Finding {
-  :judged(_, found) = verdict(history, Set.of([base]), runs) else panic("it has that build")
-  found
-}
-
 // If a change has an alarm by one history and its runs, the other names a slowdown too.
 fn expect_alarms_are_shared(one: Series, runs: Runs, other: Series, other_runs: Runs) {
   for build in one.builds {
-    findings = [finding_at(one, build.name, runs), finding_at(other, build.name, other_runs)]
+    findings = [finding_for(one, runs, [build.name]), finding_for(other, other_runs, [build.name])]
     if findings.has(:slower) { expect findings.all(found => found.is_slowdown()) }
   }
 }
