@@ -9,7 +9,7 @@ import ./timing { Timing }
 pub const reference_builds = 5
 
 // However quiet a benchmark is, a change of up to 2% is ignored. This is in millionths.
-const min_change = 20_000
+const min_tolerance = 20_000
 
 // A rule finds a slowdown if `votes` of the last `builds` are more than `deviations` too slow.
 // The first is quick to see a large change, and the second sees a smaller one in the end.
@@ -39,7 +39,7 @@ pub fn Finding.is_slowdown(self) -> Bool { self is :likely_slower | :slower }
 pub data Yardstick { reference: Timing, noise: Noise }
 
 // The largest change that this rule puts down to noise, in millionths.
-pub fn Yardstick.tolerance(self, rule: Rule) -> Int { max(min_change, rule.deviations * @noise) }
+pub fn Yardstick.tolerance(self, rule: Rule) -> Int { max(min_tolerance, rule.deviations * @noise) }
 
 pub fn Yardstick.is_slow(self, median: Timing, rule: Rule) -> Bool {
   claim result == is_slower(median, @reference, rule.deviations * @noise)

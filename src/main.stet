@@ -78,7 +78,7 @@ claim never uses files except [files.read, io.make_folders, io.update]
 
 fn record(folder: Path, file: Path?, options: Record) -> u8 {
   runs = input.parse(io.reader_or_stdin(file).read_all())
-  (saved, retries) = store.change(folder, options.machine, (edit found) => {
+  (saved, retries) = store.update(folder, options.machine, (edit found) => {
     if options.replace {
       found.replace(options.build, runs)
       return 0  // A replacing run is never a retry.
@@ -168,15 +168,16 @@ fn source(file: read cli.FileOrDash?) -> Text {
 }
 
 fn accept(folder: Path, benchmarks: Set<Name>, options: Accept) -> u8 {
-  _ = store.load(folder, options.machine)  // A change would start a history for an unknown machine.
-  (saved, _) = store.change(folder, options.machine, (edit found) => {
+  // An update would start a history for an unknown machine.
+  _ = store.load(folder, options.machine)
+  (saved, _) = store.update(folder, options.machine, (edit found) => {
     for benchmark in benchmarks { found.accept(benchmark, options.reason) }
   })
 
   for benchmark, history in saved.benchmarks {
     if not benchmarks.has(benchmark) { continue }
-    change = report.reference_change(history, history.references.size - 1)
-    io.write_stdout("{benchmark}: {change}\n")
+    description = report.describe_reference(history, history.references.size - 1)
+    io.write_stdout("{benchmark}: {description}\n")
   }
 
   0

@@ -1,7 +1,7 @@
 // Says where benchmarks stand, in words and as an exit code.
 import printf
 import unicode
-import ./change as proposal { Runs, Verdict }  // Here, a change is a percentage.
+import ./change { Runs, Verdict }
 import ./judge { Finding, reference_builds }
 import ./machine { Machine }
 import ./name { Name }
@@ -94,15 +94,17 @@ fn row(benchmark: Name, history: Series) -> List<Text> {
 
   start + [
     timing.format(yardstick.reference),
-    change(yardstick.reference, median),
-    percentage(yardstick.noise),
+    percent_change(yardstick.reference, median),
+    noise_percentage(yardstick.noise),
     label(finding),
   ]
 }
 
 fn learning(builds: Int) -> Text { "learning ({builds} of {reference_builds})" }
 
-fn percentage(deviation: Noise) -> Text { "{(100.0 * noise.as_fraction(deviation)).to_fixed(1)}%" }
+fn noise_percentage(deviation: Noise) -> Text {
+  "{(100.0 * noise.as_fraction(deviation)).to_fixed(1)}%"
+}
 
 fn remark(history: Series) -> Text? {
   reference = (try history.yardstick()).reference
@@ -135,19 +137,19 @@ fn remark(history: Series) -> Text? {
 fn improvement(history: Series) -> Text? {
   now = try history.references.last()
   if now.cause is not :improved or now.builds_seen < history.builds.size { return none }
-  reference_change(history, history.references.size - 1)
+  describe_reference(history, history.references.size - 1)
 }
 
 // A table of a change's benchmarks, and then a line for each one that needs attention.
 pub fn comparison(machine: Machine, bases: Set<Name>, measured: Map<Name, Runs>) -> Report {
   // The exit code is 1 exactly when one of them has an alarm.
   claim (result.outcome.exit_code == 1) == any benchmark, runs in measured {
-    proposal.verdict(machine.benchmarks.get(benchmark), bases, runs) is :judged(_, :slower)
+    change.verdict(machine.benchmarks.get(benchmark), bases, runs) is :judged(_, :slower)
   }
 
   // It's 0 exactly when each is learning, or has a base and no sign of a slowdown.
   claim (result.outcome.exit_code == 0) == every benchmark, runs in measured {
-    proposal.verdict(machine.benchmarks.get(benchmark), bases, runs) is :learning(_)
+    change.verdict(machine.benchmarks.get(benchmark), bases, runs) is :learning(_)
       | :judged(_, :steady | :maybe_faster)
   }
 
@@ -159,17 +161,17 @@ pub fn comparison(machine: Machine, bases: Set<Name>, measured: Map<Name, Runs>)
   for at, benchmark in names {
     invariant (outcome is :alarm) == any done in names[..at] {
       measured.get(done) is some(runs)
-        and proposal.verdict(machine.benchmarks.get(done), bases, runs) is :judged(_, :slower)
+        and change.verdict(machine.benchmarks.get(done), bases, runs) is :judged(_, :slower)
     }
 
     invariant (outcome is :fine) == every done in names[..at] {
       measured.get(done) is some(runs)
-        and proposal.verdict(machine.benchmarks.get(done), bases, runs) is :learning(_)
+        and change.verdict(machine.benchmarks.get(done), bases, runs) is :learning(_)
           | :judged(_, :steady | :maybe_faster)
     }
 
     runs = measured[benchmark]
-    verdict = proposal.verdict(machine.benchmarks.get(benchmark), bases, runs)
+    verdict = change.verdict(machine.benchmarks.get(benchmark), bases, runs)
     rows.push(comparison_row(benchmark, verdict, runs))
     if comparison_remark(verdict, runs) is some(text) { remarks.add("{benchmark}: {text}\n") }
     outcome = outcome.worse(comparison_outcome(verdict))
@@ -195,7 +197,7 @@ fn comparison_row(benchmark: Name, verdict: Verdict, runs: Runs) -> List<Text> {
       and (word == "slower?") == (finding is :likely_slower)
   }
 
-  median = proposal.median(runs)
+  median = change.median(runs)
   (count, time) = ("{runs.size}", timing.format(median))
   match verdict {
     :learning(builds) => [benchmark, "-", count, time, "-", "-", "-", learning(builds)]
@@ -205,9 +207,9 @@ fn comparison_row(benchmark: Name, verdict: Verdict, runs: Runs) -> List<Text> {
       base.name,
       count,
       time,
-      change(base.median, median),
-      change(base.yardsticks.usual.reference, median),
-      percentage(base.yardsticks.usual.noise),
+      percent_change(base.median, median),
+      percent_change(base.yardsticks.usual.reference, median),
+      noise_percentage(base.yardsticks.usual.noise),
       label(finding),
     ]
   }
@@ -217,10 +219,10 @@ fn comparison_remark(verdict: Verdict, runs: Runs) -> Text? {
   match verdict {
     :learning(_) => none
     :no_base => "has none of those builds. Name another base."
-    :judged(base, :slower) => slow_runs(base, runs)
-    :judged(base, :likely_slower) => "{slow_runs(base, runs)} One timing could change that."
+    :judged(base, :slower) => slowdown_remark(base, runs)
+    :judged(base, :likely_slower) => "{slowdown_remark(base, runs)} One timing could change that."
     :judged(_, :maybe_slower | :maybe_fixed) => "may be slower. Measure another run."
-    :judged(base, :steady | :maybe_faster) => if proposal.was_already_slower(base) {
+    :judged(base, :steady | :maybe_faster) => if change.was_already_slower(base) {
       "was already slower at {base.name}."
     } else {
       none
@@ -228,20 +230,20 @@ fn comparison_remark(verdict: Verdict, runs: Runs) -> Text? {
   }
 }
 
-fn slow_runs(base: Base, runs: Runs) -> Text {
-  baseline = proposal.baseline(base).usual
-  slow = proposal.slow_count(baseline, runs)
-  "{shift(baseline.reference, proposal.median(runs))}, slow in {slow} of {runs.size} runs."
+fn slowdown_remark(base: Base, runs: Runs) -> Text {
+  baseline = change.baseline(base).usual
+  slow = change.slow_count(baseline, runs)
+  "{shift(baseline.reference, change.median(runs))}, slow in {slow} of {runs.size} runs."
 }
 
-// A table of every build against the reference that it met, and then each change of reference.
+// A table of every build against the reference that it met, and then how each reference came about.
 pub fn timeline(history: Series) -> Text {
   var rows: List<List<Text>> = [["build", "timings", "median", "reference", "change"]]
   for at, build in history.builds {
     median = build.median()
     var cells: List<Text> = [build.name, "{build.timings().size}", timing.format(median)]
     if history.references.last_where(each => each.builds_seen <= at) is some(reference) {
-      cells += [timing.format(reference.level), change(reference.level, median)]
+      cells += [timing.format(reference.level), percent_change(reference.level, median)]
     }
 
     rows.push(cells)
@@ -251,14 +253,14 @@ pub fn timeline(history: Series) -> Text {
   if not history.references.is_empty() { text.add("\n") }
   for at, reference in history.references {
     latest = history.builds[reference.builds_seen - 1]
-    text.add("after {latest.name}: {reference_change(history, at)}\n")
+    text.add("after {latest.name}: {describe_reference(history, at)}\n")
   }
 
   text
 }
 
 // Says how the reference at this position came about.
-pub fn reference_change(history: Series, at: Size) -> Text {
+pub fn describe_reference(history: Series, at: Size) -> Text {
   now = history.references[at]
   was = history.references[max(at - 1, 0)]
   basis = history.builds[..now.builds_seen].last_items(reference_builds)
@@ -274,7 +276,7 @@ pub fn reference_change(history: Series, at: Size) -> Text {
 }
 
 fn shift(from: Timing, to: Timing) -> Text {
-  "{timing.format(from)} -> {timing.format(to)} ({change(from, to)})"
+  "{timing.format(from)} -> {timing.format(to)} ({percent_change(from, to)})"
 }
 
 fn origin(slowdown: Slowdown) -> Text {
@@ -291,12 +293,12 @@ fn range(first: Name, last: Name) -> Text {
   if first == last { "build {first}" } else { "builds {first} to {last}" }
 }
 
-fn change(from: Timing, to: Timing) -> Text {
+fn percent_change(from: Timing, to: Timing) -> Text {
   percent = (100.0 * F64((to - from).abs()) / F64(from)).to_fixed(1)
   sign = if percent == "0.0" { "" } else if to > from { "+" } else { "-" }
   "{sign}{percent}%"
 }
 
-expect change(1000, 1055) == "+5.5%"
-expect change(1000, 500) == "-50.0%"
-expect change(100_000, 99_999) == "0.0%"
+expect percent_change(1000, 1055) == "+5.5%"
+expect percent_change(1000, 500) == "-50.0%"
+expect percent_change(100_000, 99_999) == "0.0%"

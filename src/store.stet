@@ -38,29 +38,29 @@ pub fn load(folder: Path, machine_name: MachineName) -> Machine {
   decode(machine_name, saved)
 }
 
-// Applies a change, all or nothing, while other runs wait. Returns what was saved, and what `apply`
+// Edits a history, all or nothing, while other runs wait. Returns what was saved, and what `apply`
 // returned for it.
-pub fn change<R, E>(
+pub fn update<R, E>(
   folder: Path,
   machine_name: MachineName,
   apply: readonly fn(edit Machine) -> R fails E,
 ) -> (Machine, R) {
   claim io.update.calls.size <= 1
 
-  var changed = Machine.new(machine_name), answer: R? = none
+  var updated = Machine.new(machine_name), answer: R? = none
   io.make_folders(folder)
   io.update(file_of(folder, machine_name), contents => {
-    changed = if contents is some(saved) {
+    updated = if contents is some(saved) {
       decode(machine_name, saved)
     } else {
       Machine.new(machine_name)
     }
 
-    answer = some(apply(edit changed))
-    (json.encode(changed) + "\n").into_bytes()
+    answer = some(apply(edit updated))
+    (json.encode(updated) + "\n").into_bytes()
   })
 
-  (changed, answer else panic("an update calls its function"))
+  (updated, answer else panic("an update calls its function"))
 }
 
 fn file_of(folder: Path, machine_name: MachineName) -> Path { "{folder}/{machine_name}.json" }

@@ -92,5 +92,5 @@ test "a build is only blamed if the benchmark is slower than its reference's bui
   }
 
   history.accept("measured again")
-  expect not report.reference_change(history, history.references.size - 1).contains("build")
+  expect not report.describe_reference(history, history.references.size - 1).contains("build")
 }
