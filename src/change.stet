@@ -1,7 +1,7 @@
 // Judges a change that isn't in the history, by comparing runs of it with its base.
 part proofs/change, specs/change
 
-import ./judge { Finding, Yardstick, Yardsticks }
+import ./judge { Finding, Yardstick, Yardsticks, is_half_fast, is_mostly_slow, is_surely_slow }
 import ./name { Name }
 import ./rank
 import ./run { Run }
@@ -50,7 +50,7 @@ fn finding(base: Base, runs: Runs) -> Finding {
   claim if result.is_slowdown() { slow_runs(runs, base.median, 0) >= 3 }
 
   yardsticks = baseline(base)
-  slow = slow_count(yardsticks.usual, runs)
+  slow = slow_run_count(yardsticks.usual, runs)
   proof slow_runs_stay_slow(
     runs,
     base.median,
@@ -59,13 +59,13 @@ fn finding(base: Base, runs: Runs) -> Finding {
     yardsticks.usual.noise,
   )
   if is_slowdown(slow, runs.size) {
-    is_sure = is_slowdown(slow_count_despite_a_stray(yardsticks.lenient, runs), runs.size)
+    is_sure = is_slowdown(slow_run_count_despite_a_stray(yardsticks.lenient, runs), runs.size)
     return if is_sure { :slower } else { :likely_slower }
   }
 
   if runs.size < enough_runs and 2 * slow >= runs.size { return :maybe_slower }
 
-  fast = fast_count(Yardstick { ..yardsticks.usual, reference: base.median }, runs)
+  fast = fast_run_count(Yardstick { ..yardsticks.usual, reference: base.median }, runs)
   if 2 * fast > runs.size { :maybe_faster } else { :steady }
 }
 
@@ -81,33 +81,34 @@ pub fn baseline(base: Base) -> Yardsticks {
   }
 }
 
-pub fn slow_count(yardstick: Yardstick, runs: [Run]) -> Int {
+pub fn slow_run_count(yardstick: Yardstick, runs: [Run]) -> Int {
   claim result == slow_runs(runs, yardstick.reference, yardstick.noise)
 
-  runs.count(timings => is_slow(yardstick, timings))
+  runs.count(timings => is_slow_run(yardstick, timings))
 }
 
-fn fast_count(yardstick: Yardstick, runs: [Run]) -> Int {
+fn fast_run_count(yardstick: Yardstick, runs: [Run]) -> Int {
   claim result == fast_runs(runs, yardstick.reference, yardstick.noise)
 
-  runs.count(timings => is_fast(yardstick, timings))
+  runs.count(timings => is_fast_run(yardstick, timings))
 }
 
 // The fewest runs that are slow, whichever one is forgiven a timing.
-fn slow_count_despite_a_stray(yardstick: Yardstick, runs: [Run]) -> Int {
-  can_lose_one =
-    runs.any(timings => is_slow(yardstick, timings) and not is_surely_slow(yardstick, timings))
-  slow_count(yardstick, runs) - Int(can_lose_one)
+fn slow_run_count_despite_a_stray(yardstick: Yardstick, runs: [Run]) -> Int {
+  can_lose_one = runs.any(
+    timings => is_slow_run(yardstick, timings) and not is_surely_slow_run(yardstick, timings)
+  )
+  slow_run_count(yardstick, runs) - Int(can_lose_one)
 }
 
-fn is_slow(yardstick: Yardstick, timings: Run) -> Bool {
-  claim result == is_mostly_slow(timings, yardstick.reference, yardstick.noise, 0)
+fn is_slow_run(yardstick: Yardstick, timings: Run) -> Bool {
+  claim result == is_mostly_slow(timings, yardstick.reference, 3 * yardstick.noise)
 
   yardstick.is_slow(run.median(timings), :sharp)
 }
 
-fn is_surely_slow(yardstick: Yardstick, timings: Run) -> Bool {
-  claim result == is_mostly_slow(timings, yardstick.reference, yardstick.noise, 1)
+fn is_surely_slow_run(yardstick: Yardstick, timings: Run) -> Bool {
+  claim result == is_surely_slow(timings, yardstick.reference, 3 * yardstick.noise)
 
   lowest = run.lowest_median(timings)
   proof slow_rank(
@@ -120,8 +121,8 @@ fn is_surely_slow(yardstick: Yardstick, timings: Run) -> Bool {
   yardstick.is_slow(lowest, :sharp)
 }
 
-fn is_fast(yardstick: Yardstick, timings: Run) -> Bool {
-  claim result == is_half_fast(timings, yardstick.reference, yardstick.noise)
+fn is_fast_run(yardstick: Yardstick, timings: Run) -> Bool {
+  claim result == is_half_fast(timings, yardstick.reference, 3 * yardstick.noise)
 
   yardstick.is_fast(run.median(timings), :sharp)
 }

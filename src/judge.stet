@@ -108,7 +108,7 @@ pub fn Yardstick.shows_improvement(self, voters: [Timing]) -> Bool {
   // That's when each of the last five is over 2% and over two deviations faster.
   claim result
     == (voters.size >= 5
-      and voters.last_items(5).all(median => is_faster(median, @reference, @noise)))
+      and voters.last_items(5).all(median => is_faster(median, @reference, 2 * @noise)))
 
   recent = voters.last_items(reference_builds)
   recent.size == reference_builds and recent.all(median => @is_fast(median, :sustained))
@@ -124,9 +124,8 @@ pub fn Yardstick.slow_level(self, voters: [Timing]) -> Timing {
   run.median(voters.last_items(reference_builds).filter(median => @is_slow(median, :sustained)))
 }
 
-// How many of these builds are slow enough to have a say in a slowdown's level.
-pub fn Yardstick.slow_count(self, medians: [Timing]) -> Int {
-  medians.count(median => @is_slow(median, :sustained))
+pub fn Yardstick.slow_count(self, medians: [Timing], rule: Rule) -> Int {
+  medians.count(median => @is_slow(median, rule))
 }
 
 // One stray timing can move the reference and the noise, and so all the votes at once. `lenient`

@@ -232,7 +232,7 @@ fn comparison_remark(verdict: Verdict, runs: Runs) -> Text? {
 
 fn slowdown_remark(base: Base, runs: Runs) -> Text {
   baseline = change.baseline(base).usual
-  slow = change.slow_count(baseline, runs)
+  slow = change.slow_run_count(baseline, runs)
   "{shift(baseline.reference, change.median(runs))}, slow in {slow} of {runs.size} runs."
 }
 

@@ -7,7 +7,10 @@ part proofs/series, proofs/bases, proofs/replacing, proofs/strays
 
 import json { Json }
 import unicode
-import ./judge { Finding, Yardstick, Yardsticks, reference_builds }
+import ./judge {
+  Finding, Yardstick, Yardsticks, is_half_fast, is_mostly_slow, is_surely_fast, is_surely_slow,
+  reference_builds,
+}
 import ./name { Name }
 import ./noise { Learned, Noise }
 import ./onset { Shape }

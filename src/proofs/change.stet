@@ -53,8 +53,8 @@ proof fn one_vote_is_lost_at_most(
   require differ_by(runs, others, stray), 0 <= level <= higher, 0 <= deviation <= wider
 
   spec is_deciding = 0 <= stray.build < others.size
-    and is_mostly_slow(others[stray.build], higher, wider, 0)
-    and not is_mostly_slow(others[stray.build], higher, wider, 1)
+    and is_mostly_slow(others[stray.build], higher, 3 * wider)
+    and not is_surely_slow(others[stray.build], higher, 3 * wider)
   claim slow_runs(runs, level, deviation) + Int(is_deciding) >= slow_runs(others, higher, wider)
 
   if runs.size > 0 {

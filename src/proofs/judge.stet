@@ -116,9 +116,9 @@ pub proof fn slow_level_is_backed(yardstick: Yardstick, voters: [Timing], level:
   require 0 < voters.size <= max_voters
   require yardstick.judge(voters, voters[voters.size - 1]) is :slower
   require is_slow_level(level, voters, yardstick.reference, yardstick.noise)
-  claim yardstick.slow_count(voters.last_items(5)) >= 3
+  claim yardstick.slow_count(voters.last_items(5), :sustained) >= 3
   claim 2 * voters.last_items(5).count(time => time >= level)
-    > yardstick.slow_count(voters.last_items(5))
+    > yardstick.slow_count(voters.last_items(5), :sustained)
 
   sharp_votes_are_slow(yardstick, voters.last_items(4))
   last_builds_keep_votes(yardstick, voters.last_items(5), 4)
@@ -130,7 +130,8 @@ pub proof fn slow_level_is_backed(yardstick: Yardstick, voters: [Timing], level:
 
 proof fn sharp_votes_are_slow(yardstick: Yardstick, voters: [Timing]) {
   require voters.size <= max_voters
-  claim voters.count(median => yardstick.is_slow(median, :sharp)) <= yardstick.slow_count(voters)
+  claim voters.count(median => yardstick.is_slow(median, :sharp))
+    <= yardstick.slow_count(voters, :sustained)
 
   if voters.size > 0 { sharp_votes_are_slow(yardstick, voters[..voters.size - 1]) }
 }
@@ -138,7 +139,8 @@ proof fn sharp_votes_are_slow(yardstick: Yardstick, voters: [Timing]) {
 proof fn last_builds_keep_votes(yardstick: Yardstick, voters: [Timing], count: Size) {
   require voters.size <= max_voters
   claim 0
-    <= yardstick.slow_count(voters) - yardstick.slow_count(voters.last_items(count))
+    <= yardstick.slow_count(voters, :sustained)
+      - yardstick.slow_count(voters.last_items(count), :sustained)
     <= max(voters.size - count, 0)
 }
 
@@ -146,7 +148,7 @@ proof fn slow_builds_are_among_all(yardstick: Yardstick, voters: [Timing], level
   require voters.size <= max_voters
 
   spec slow = voters.filter(time => is_slower(time, yardstick.reference, 2 * yardstick.noise))
-  claim slow.size == yardstick.slow_count(voters)
+  claim slow.size == yardstick.slow_count(voters, :sustained)
   claim slow.count(time => time >= level) <= voters.count(time => time >= level)
 
   if voters.size > 0 {

@@ -23,12 +23,15 @@ proof fn votes_are_backed(builds: [Build], times: [Timing], level: Int) {
 
 proof fn slow_median(build: Build, median: Int, level: Int, millionths: Int) {
   require is_median(build, median)
-  claim is_mostly_slow(build, level, millionths) == judge.is_slower(median, level, millionths)
+  claim is_mostly_slow(all_timings(build), level, millionths)
+    == judge.is_slower(median, level, millionths)
 }
 
 proof fn slow_lowest_median(build: Build, lowest: Int, level: Int, millionths: Int) {
   require is_beside_median(build, -1, lowest)
-  claim if is_surely_slow(build, level, millionths) { judge.is_slower(lowest, level, millionths) }
+  claim if is_surely_slow(all_timings(build), level, millionths) {
+    judge.is_slower(lowest, level, millionths)
+  }
 }
 
 proof fn all_are_slow_alike(
@@ -41,8 +44,9 @@ proof fn all_are_slow_alike(
   require are_medians(builds, times), lowest.size == builds.size
   require every at, build in builds { is_beside_median(build, -1, lowest[at]) }
   claim every at, build in builds {
-    (not is_mostly_slow(build, level, millionths) or judge.is_slower(times[at], level, millionths))
-      and (not is_surely_slow(build, level, millionths)
+    (not is_mostly_slow(all_timings(build), level, millionths)
+        or judge.is_slower(times[at], level, millionths))
+      and (not is_surely_slow(all_timings(build), level, millionths)
         or judge.is_slower(lowest[at], level, millionths))
   } by {
     slow_median(build, times[at], level, millionths)
@@ -60,7 +64,7 @@ proof fn slow_builds_vote(builds: [Build], times: [Timing], yardstick: Yardstick
   }
 
   prove every at, build in builds {
-    if is_mostly_slow(build, level, 3 * yardstick.noise) {
+    if is_mostly_slow(all_timings(build), level, 3 * yardstick.noise) {
       judge.is_slower(times[at], level, 3 * yardstick.noise)
     }
   } by {
@@ -69,7 +73,7 @@ proof fn slow_builds_vote(builds: [Build], times: [Timing], yardstick: Yardstick
 
   // The same holds for the sustained rule.
   prove every at, build in builds {
-    if is_mostly_slow(build, level, 2 * yardstick.noise) {
+    if is_mostly_slow(all_timings(build), level, 2 * yardstick.noise) {
       judge.is_slower(times[at], level, 2 * yardstick.noise)
     }
   }
@@ -109,7 +113,7 @@ proof fn surely_slow_builds_are_counted(builds: [Build], lowest: [Timing], yards
   require lowest.size == builds.size <= judge.max_voters
   require every at, build in builds { is_beside_median(build, -1, lowest[at]) }
   claim surely_slow_count(builds, yardstick.reference, yardstick.noise)
-    <= yardstick.slow_count(lowest)
+    <= yardstick.slow_count(lowest, :sustained)
 
   if builds.size > 0 {
     last = builds.size - 1
@@ -120,14 +124,16 @@ proof fn surely_slow_builds_are_counted(builds: [Build], lowest: [Timing], yards
 
 // Improvements.
 
-proof fn fast_median(build: Build, median: Int, level: Int, deviation: Int) {
-  require is_median(build, median), deviation >= 0
-  claim is_half_fast(build, level, deviation) == judge.is_faster(median, level, deviation)
+proof fn fast_median(build: Build, median: Int, level: Int, millionths: Int) {
+  require is_median(build, median), millionths >= 0
+  claim is_half_fast(all_timings(build), level, millionths)
+    == judge.is_faster(median, level, millionths)
 }
 
-proof fn fast_highest_median(build: Build, highest: Int, level: Int, deviation: Int) {
-  require is_beside_median(build, 1, highest), deviation >= 0
-  claim is_surely_fast(build, level, deviation) == judge.is_faster(highest, level, deviation)
+proof fn fast_highest_median(build: Build, highest: Int, level: Int, millionths: Int) {
+  require is_beside_median(build, 1, highest), millionths >= 0
+  claim is_surely_fast(all_timings(build), level, millionths)
+    == judge.is_faster(highest, level, millionths)
 }
 
 proof fn all_are_fast_alike(
@@ -135,16 +141,18 @@ proof fn all_are_fast_alike(
   times: [Timing],
   highest: [Timing],
   level: Int,
-  deviation: Int,
+  millionths: Int,
 ) {
-  require are_medians(builds, times), highest.size == builds.size, deviation >= 0
+  require are_medians(builds, times), highest.size == builds.size, millionths >= 0
   require every at, build in builds { is_beside_median(build, 1, highest[at]) }
   claim every at, build in builds {
-    is_half_fast(build, level, deviation) == judge.is_faster(times[at], level, deviation)
-      and is_surely_fast(build, level, deviation) == judge.is_faster(highest[at], level, deviation)
+    is_half_fast(all_timings(build), level, millionths)
+        == judge.is_faster(times[at], level, millionths)
+      and is_surely_fast(all_timings(build), level, millionths)
+        == judge.is_faster(highest[at], level, millionths)
   } by {
-    fast_median(build, times[at], level, deviation)
-    fast_highest_median(build, highest[at], level, deviation)
+    fast_median(build, times[at], level, millionths)
+    fast_highest_median(build, highest[at], level, millionths)
   }
 }
 
@@ -154,8 +162,8 @@ proof fn improvement_is_backed(builds: [Build], was: Reference, deviation: Int, 
   claim every build in builds.last_items(5) {
     has_two_fast(build, was.level) and (not is_median(build, level) or level < was.level)
   } by {
-    prove is_half_fast(build, was.level, deviation)
-    if is_median(build, level) { fast_median(build, level, was.level, deviation) }
+    prove is_half_fast(all_timings(build), was.level, 2 * deviation)
+    if is_median(build, level) { fast_median(build, level, was.level, 2 * deviation) }
   }
 
   claim level < was.level

@@ -144,7 +144,11 @@ pub fn alarm_holds_without_a_stray(clean: Series, disturbed: Series, stray: Stra
   claim if disturbed.finding() is some(:slower) {
     clean.finding() is some(:likely_slower | :slower)
       or (clean.finding() is some(:maybe_fixed)
-        and is_mostly_slow(clean.builds[clean.builds.size - 2], clean.level(), 2 * clean.noise))
+        and is_mostly_slow(
+          all_timings(clean.builds[clean.builds.size - 2]),
+          clean.level(),
+          2 * clean.noise,
+        ))
   }
 
   (some(yardstick), some(yardsticks)) = (clean.yardstick(), disturbed.yardsticks()) else return
@@ -261,7 +265,7 @@ pub fn replacing_stray_confirms_no_improvement(
 // In each of the last `count` builds, except perhaps the one at `stray`, half the timings are fast.
 spec fn Series.ends_fast(self, count: Int, level: Int, stray: Int) -> Bool {
   0 <= count <= @builds.size and every at in @builds.size - count..@builds.size {
-    at == stray or is_half_fast(@builds[at], level, @noise)
+    at == stray or is_half_fast(all_timings(@builds[at]), level, 2 * @noise)
   }
 }
 
@@ -275,9 +279,9 @@ proof fn fast_builds_stay_fast(
 ) {
   require differ_by(builds, others, stray), 0 <= deviation <= ceiling
   claim every at, other in others {
-    if is_surely_fast(other, level, ceiling)
-        or (at != stray.build and is_half_fast(other, level, ceiling)) {
-      is_half_fast(builds[at], level, deviation)
+    if is_surely_fast(all_timings(other), level, 2 * ceiling)
+        or (at != stray.build and is_half_fast(all_timings(other), level, 2 * ceiling)) {
+      is_half_fast(all_timings(builds[at]), level, 2 * deviation)
     }
   } by {
     fast_timings_stay_fast(
@@ -300,9 +304,9 @@ proof fn fast_timings_stay_fast(
   ceiling: Int,
 ) {
   require run.differ_by_one(timings, others, stray), 0 <= deviation <= ceiling
-  claim timings.count(time => judge.is_faster(time, level, deviation))
+  claim timings.count(time => judge.is_faster(time, level, 2 * deviation))
       + Int(0 <= stray < timings.size)
-    >= others.count(time => judge.is_faster(time, level, ceiling))
+    >= others.count(time => judge.is_faster(time, level, 2 * ceiling))
 
   if timings.size > 0 {
     last = timings.size - 1
@@ -365,7 +369,7 @@ fn slow_level_is_covered(clean: Series, disturbed: Series, stray: Stray) {
   proof all_medians_are_near(basis, other_basis, recent, times, 1, raised)
   proof judge.votes_keep_order(yardstick, yardsticks.lenient, times, lowest, :sustained)
 
-  place = if yardsticks.lenient.slow_count(lowest) >= 4 { 3 } else { 2 }
+  place = if yardsticks.lenient.slow_count(lowest, :sustained) >= 4 { 3 } else { 2 }
   prove times.count(time => time >= level) >= place
   ceiling = highest_with_one_raised(other_times, raised, place)
   spec doubted = if 0 <= recent.build < times.size { recent.build } else { 0 }

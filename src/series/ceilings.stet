@@ -62,7 +62,10 @@ fn Series.highest_slow_level(self) -> Timing {
   basis = @voting_builds().last_items(reference_builds)
   lowest = lowest_medians(basis)
   proof surely_slow_builds_are_counted(basis, lowest, yardsticks.lenient)
-  highest_in_place(basis, if yardsticks.lenient.slow_count(lowest) >= 4 { 3 } else { 2 })
+  highest_in_place(
+    basis,
+    if yardsticks.lenient.slow_count(lowest, :sustained) >= 4 { 3 } else { 2 },
+  )
 }
 
 // Returns the most that the median in this place could be if any one timing were replaced.

@@ -97,7 +97,7 @@ fn Series.is_improved(self) -> Bool {
   yardsticks = @yardsticks() else return false
   builds = @voting_builds().last_items(reference_builds + 1)
   (times, highest) = (medians(builds), highest_medians(builds))
-  proof all_are_fast_alike(builds, times, highest, @level(), yardsticks.lenient.noise)
+  proof all_are_fast_alike(builds, times, highest, @level(), 2 * yardsticks.lenient.noise)
   yardsticks.is_improved(times, highest)
 }
 
@@ -144,7 +144,7 @@ fn is_kept_from_older_timings(basis: [Build], yardstick: Yardstick, level: Timin
 
   times = medians(basis)
   prove every at, build in basis {
-    is_mostly_slow(build, yardstick.reference, 3 * yardstick.noise)
+    is_mostly_slow(all_timings(build), yardstick.reference, 3 * yardstick.noise)
       == judge.is_slower(times[at], yardstick.reference, 3 * yardstick.noise)
   } by {
     slow_median(build, times[at], yardstick.reference, 3 * yardstick.noise)

@@ -23,27 +23,17 @@ spec fn outlasts_a_stray(runs: [Run], level: Int, deviation: Int) -> Bool {
   every doubted in runs {
     are_enough(
       slow_runs(runs, level, deviation)
-        - Int(is_mostly_slow(doubted, level, deviation, 0))
-        + Int(is_mostly_slow(doubted, level, deviation, 1)),
+        - Int(is_mostly_slow(doubted, level, 3 * deviation))
+        + Int(is_surely_slow(doubted, level, 3 * deviation)),
       runs.size,
     )
   }
 }
 
 spec fn slow_runs(runs: [Run], level: Int, deviation: Int) -> Int {
-  runs.count(timings => is_mostly_slow(timings, level, deviation, 0))
+  runs.count(timings => is_mostly_slow(timings, level, 3 * deviation))
 }
 
 spec fn fast_runs(runs: [Run], level: Int, deviation: Int) -> Int {
-  runs.count(timings => is_half_fast(timings, level, deviation))
-}
-
-// Most timings are over 2% and over three deviations slower, even if `forgiven` of them weren't.
-spec fn is_mostly_slow(timings: [Timing], level: Int, deviation: Int, forgiven: Int) -> Bool {
-  2 * (timings.count(time => judge.is_slower(time, level, 3 * deviation)) - forgiven) > timings.size
-}
-
-// The level is over 2% and over three deviations slower than at least half of the timings.
-spec fn is_half_fast(timings: [Timing], level: Int, deviation: Int) -> Bool {
-  2 * timings.count(time => judge.is_slower(level, time, 3 * deviation)) >= timings.size
+  runs.count(timings => is_half_fast(timings, level, 3 * deviation))
 }

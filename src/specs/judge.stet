@@ -1,4 +1,5 @@
-// The terms that judge.stet's claims are written in.
+// The terms that claims use for slow and fast. A tolerance is in millionths, so each claim says how
+// many deviations it means.
 part of judge
 
 // This time is over 2% and over `millionths` slower than the reference.
@@ -6,9 +7,29 @@ pub spec fn is_slower(time: Int, reference: Int, millionths: Int) -> Bool {
   100 * time > 102 * reference and 1_000_000 * time > (1_000_000 + millionths) * reference
 }
 
-// The reference is over 2% and over two deviations slower than this median.
-pub spec fn is_faster(median: Int, reference: Int, noise: Int) -> Bool {
-  100 * reference > 102 * median and 1_000_000 * reference > (1_000_000 + 2 * noise) * median
+// The reference is over 2% and over `millionths` slower than this time.
+pub spec fn is_faster(time: Int, reference: Int, millionths: Int) -> Bool {
+  is_slower(reference, time, millionths)
+}
+
+// Over half of these timings are slower.
+pub spec fn is_mostly_slow(timings: [Timing], reference: Int, millionths: Int) -> Bool {
+  2 * timings.count(time => is_slower(time, reference, millionths)) > timings.size
+}
+
+// And over half would still be, if one of them weren't.
+pub spec fn is_surely_slow(timings: [Timing], reference: Int, millionths: Int) -> Bool {
+  2 * (timings.count(time => is_slower(time, reference, millionths)) - 1) > timings.size
+}
+
+// At least half of these timings are faster.
+pub spec fn is_half_fast(timings: [Timing], reference: Int, millionths: Int) -> Bool {
+  2 * timings.count(time => is_faster(time, reference, millionths)) >= timings.size
+}
+
+// And half would still be, if one of them weren't.
+pub spec fn is_surely_fast(timings: [Timing], reference: Int, millionths: Int) -> Bool {
+  2 * (timings.count(time => is_faster(time, reference, millionths)) - 1) >= timings.size
 }
 
 pub spec fn are_last_slower(voters: [Timing], count: Int, reference: Int, millionths: Int) -> Bool {

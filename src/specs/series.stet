@@ -105,62 +105,41 @@ spec fn has_vote_to_spare(builds: [Build], level: Int, deviation: Int) -> Bool {
 // In each of the last `count` builds, most timings are slower by over 2% and over `millionths`.
 spec fn ends_slow(builds: [Build], count: Int, level: Int, millionths: Int) -> Bool {
   0 <= count <= builds.size and every at in builds.size - count..builds.size {
-    is_mostly_slow(builds[at], level, millionths)
+    is_mostly_slow(all_timings(builds[at]), level, millionths)
   }
 }
 
 // And most would still be, if one of them weren't.
 spec fn ends_surely_slow(builds: [Build], count: Int, level: Int, millionths: Int) -> Bool {
   0 <= count <= builds.size and every at in builds.size - count..builds.size {
-    is_surely_slow(builds[at], level, millionths)
+    is_surely_slow(all_timings(builds[at]), level, millionths)
   }
 }
 
-spec fn is_mostly_slow(build: Build, level: Int, millionths: Int) -> Bool {
-  timings = all_timings(build)
-  2 * timings.count(time => judge.is_slower(time, level, millionths)) > timings.size
-}
-
-spec fn is_surely_slow(build: Build, level: Int, millionths: Int) -> Bool {
-  timings = all_timings(build)
-  2 * (timings.count(time => judge.is_slower(time, level, millionths)) - 1) > timings.size
-}
-
 spec fn surely_slow_count(builds: [Build], level: Int, deviation: Int) -> Int {
-  builds.count(build => is_surely_slow(build, level, 2 * deviation))
+  builds.count(build => is_surely_slow(all_timings(build), level, 2 * deviation))
 }
 
 // Each of these five builds is over 2% and over three deviations slower than the reference, and
 // this level isn't that much slower than their median.
 spec fn are_as_slow(basis: [Build], reference: Int, level: Int, deviation: Int) -> Bool {
   basis.size == 5
-    and basis.all(build => is_mostly_slow(build, reference, 3 * deviation))
+    and basis.all(build => is_mostly_slow(all_timings(build), reference, 3 * deviation))
     and not judge.is_slower(level, run.median(medians(basis)), 3 * deviation)
 }
 
 // Improvements.
 
-// Five fast builds since the reference, that each have a fast timing to spare, or else six.
+// Five builds since the reference are over two deviations faster with a timing to spare, or six are
+// without one.
 spec fn has_improved(builds: [Build], reference: Reference, deviation: Int) -> Bool {
   since = builds.size - reference.builds_seen
   (since >= 5 and every at in builds.size - 5..builds.size {
-    is_surely_fast(builds[at], reference.level, deviation)
+    is_surely_fast(all_timings(builds[at]), reference.level, 2 * deviation)
   })
     or (since >= 6 and every at in builds.size - 6..builds.size {
-      is_half_fast(builds[at], reference.level, deviation)
+      is_half_fast(all_timings(builds[at]), reference.level, 2 * deviation)
     })
-}
-
-// At least half the timings are faster by over 2% and over two deviations.
-spec fn is_half_fast(build: Build, level: Int, deviation: Int) -> Bool {
-  timings = all_timings(build)
-  2 * timings.count(time => judge.is_faster(time, level, deviation)) >= timings.size
-}
-
-// And half would still be, if one of them weren't.
-spec fn is_surely_fast(build: Build, level: Int, deviation: Int) -> Bool {
-  timings = all_timings(build)
-  2 * (timings.count(time => judge.is_faster(time, level, deviation)) - 1) >= timings.size
 }
 
 // References and their ceilings.
