@@ -15,10 +15,13 @@ pub fn Series.record(edit self, build_name: Name, timings: Run) {
     @references.last() is some(now) and now.level <= was.level
   }
 
-  // It only sets a reference that three of the last five builds have each reached with two timings.
+  // It sets at most one, which is the median of the last five builds. Three of them have each
+  // reached it with two timings.
   claim @references.size <= old @references.size + 1
   claim every reference in @references[old @references.size..] {
-    reference.builds_seen == @builds.size
+    reference.cause is :first | :improved
+      and reference.builds_seen == @builds.size
+      and is_made_from(reference, @builds.last_items(5))
       and @builds.last_items(5).count(build => has_two_as_fast(build, reference.level)) >= 3
   }
 
@@ -65,13 +68,6 @@ pub fn Series.record(edit self, build_name: Name, timings: Run) {
     @has_noise(learn_noise(@builds))
   } else {
     @has_noise((old self).next_noise())
-  }
-
-  // A new reference is the median of the last five builds.
-  claim every reference in @references[old @references.size..] {
-    reference.cause is :first | :improved
-      and reference.level == run.median(medians(@builds.last_items(5)))
-      and reference.ceiling == highest_level(@builds.last_items(5))
   }
 
   if @builds.find_where(build => build.name == build_name) is some(at) {
@@ -145,8 +141,7 @@ fn Series.tighten(edit self) {
 fn reference_from(builds: [Build], take cause: Cause) -> Reference {
   require builds.size >= reference_builds
   claim result.builds_seen == builds.size and result.cause == old cause
-  claim result.level == run.median(medians(builds.last_items(5)))
-  claim result.ceiling == highest_level(builds.last_items(5))
+  claim is_made_from(result, builds.last_items(5))
   claim any build in builds.last_items(5) { is_median(build, result.level) }
   claim builds.last_items(5).count(build => has_two_as_fast(build, result.level)) >= 3
   claim every other: Timing {

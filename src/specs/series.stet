@@ -144,10 +144,13 @@ spec fn has_improved(builds: [Build], reference: Reference, deviation: Int) -> B
 
 // References and their ceilings.
 
+// A reference's five builds, which are the last five when it was set or accepted.
 spec fn basis_of(reference: Reference, builds: [Build]) -> [Build] {
   builds.first_items(reference.builds_seen).last_items(5)
 }
 
+// Its level is the median of these five builds, and its ceiling the highest that one timing could
+// take that.
 spec fn is_made_from(reference: Reference, basis: [Build]) -> Bool {
   basis.size == 5
     and reference.level == run.median(medians(basis))
