@@ -27,55 +27,17 @@ pub fn Machine.has_any_build(self, names: Set<Name>) -> Bool {
   @benchmarks.any((_, history) => history.builds.any(build => names.has(build.name)))
 }
 
-// How many of these runs `record` would ignore, because it has them already.
-pub fn Machine.count_retries(self, build: Name, runs: Map<Name, Run>) -> Int {
-  runs.count((benchmark, timings) => {
-    @benchmarks.get(benchmark) is some(history) and history.has_run(build, timings)
-  })
-}
+// What a run does to the runs that its build has already.
+pub type Mode = add | replace
 
-pub fn Machine.record(edit self, build: Name, runs: Map<Name, Run>) {
+// Gives each benchmark its run. Returns how many of the runs were ignored as retries.
+pub fn Machine.record(edit self, build: Name, runs: Map<Name, Run>, mode: Mode) -> Int {
   claim @name == old @name
   claim every benchmark, was in old @benchmarks {
     @benchmarks.get(benchmark) is some(now) and is_no_slower(now, was)
   }
 
-  // Each run goes to its own benchmark, and the benchmarks that aren't named are left alone.
-  claim every benchmark, timings in runs {
-    @benchmarks.get(benchmark) is some(now) and has_run(now, build, timings)
-  }
-
-  claim every other: Name {
-    runs.has(other) or @benchmarks.get(other) == (old @benchmarks).get(other)
-  }
-
-  // No earlier run is lost, and no build gets a second place.
-  claim every benchmark, was in old @benchmarks {
-    @benchmarks.get(benchmark) is some(now) and now.keeps_runs_of(was)
-  }
-
-  claim every benchmark, now in @benchmarks {
-    now.has_each_build_once()
-      or ((old @benchmarks).get(benchmark) is some(was) and not was.has_each_build_once())
-  }
-
-  for benchmark, timings in runs {
-    @benchmarks.get_or_insert(benchmark, Series.new()).record(build, timings)
-  }
-}
-
-pub fn Machine.replace(edit self, build: Name, runs: Map<Name, Run>) {
-  claim @name == old @name
-  claim every benchmark, was in old @benchmarks {
-    @benchmarks.get(benchmark) is some(now) and is_no_slower(now, was)
-  }
-
-  // Each run replaces its own benchmark's build, and the other benchmarks are left alone.
-  claim every benchmark, timings in runs {
-    @benchmarks.get(benchmark) is some(now)
-      and now.is_replacement_of((old @benchmarks).get(benchmark) else Series.new(), build, timings)
-  }
-
+  // The benchmarks that aren't named are left alone.
   claim every other: Name {
     runs.has(other) or @benchmarks.get(other) == (old @benchmarks).get(other)
   }
@@ -86,9 +48,46 @@ pub fn Machine.replace(edit self, build: Name, runs: Map<Name, Run>) {
       or ((old @benchmarks).get(benchmark) is some(was) and not was.has_each_build_once())
   }
 
-  for benchmark, timings in runs {
-    @benchmarks.get_or_insert(benchmark, Series.new()).replace(build, timings)
+  // An added run goes to its own benchmark, and no earlier run is lost.
+  claim if mode is :add {
+    every benchmark, timings in runs {
+      @benchmarks.get(benchmark) is some(now) and has_run(now, build, timings)
+    }
   }
+
+  claim if mode is :add {
+    every benchmark, was in old @benchmarks {
+      @benchmarks.get(benchmark) is some(now) and now.keeps_runs_of(was)
+    }
+  }
+
+  // A replacing run takes the place of its own benchmark's build, and is never a retry.
+  claim if mode is :replace {
+    every benchmark, timings in runs {
+      @benchmarks.get(benchmark) is some(now)
+        and now.is_replacement_of(
+          (old @benchmarks).get(benchmark) else Series.new(),
+          build,
+          timings,
+        )
+    }
+  }
+
+  claim if mode is :replace { result == 0 }
+
+  var retries = 0
+  for benchmark, timings in runs {
+    edit history = @benchmarks.get_or_insert(benchmark, Series.new())
+    match mode {
+      :add => {
+        if history.has_run(build, timings) { retries += 1 }
+        history.record(build, timings)
+      }
+      :replace => history.replace(build, timings)
+    }
+  }
+
+  retries
 }
 
 pub fn Machine.accept(edit self, benchmark: Name, reason: NewReason) {

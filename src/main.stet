@@ -78,16 +78,9 @@ claim never uses files except [files.read, io.make_folders, io.update]
 
 fn record(folder: Path, file: Path?, options: Record) -> u8 {
   runs = input.parse(io.reader_or_stdin(file).read_all())
-  (saved, retries) = store.update(folder, options.machine, (edit found) => {
-    if options.replace {
-      found.replace(options.build, runs)
-      return 0  // A replacing run is never a retry.
-    }
-
-    count = found.count_retries(options.build, runs)
-    found.record(options.build, runs)
-    count
-  })
+  mode: machine.Mode = if options.replace { :replace } else { :add }
+  (saved, retries) =
+    store.update(folder, options.machine, (edit found) => found.record(options.build, runs, mode))
 
   standings = report.standings(saved, benchmark => runs.has(benchmark))
   io.write_stdout(standings.text)
