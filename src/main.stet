@@ -2,9 +2,9 @@
 import cli
 import io
 import system
-import ./change { Runs }
 import ./input
 import ./machine
+import ./measurements
 import ./name { MachineName, Name }
 import ./report
 import ./series { NewReason }
@@ -64,15 +64,6 @@ History is cli.Cli { machine as "-m --machine NAME" }
 
 const error_code: u8 = 2
 
-type FileProblem = repeated(file: Text) | refused(file: Text, input.Problem)
-
-fn FileProblem.message(self) -> Text {
-  match self {
-    :repeated(file) => "{file} is named more than once, but is only one run"
-    :refused(file, problem) => "{file}: {problem.message()}"
-  }
-}
-
 // A file is only ever written by an update, which is all or nothing.
 claim never uses files except [files.read, io.make_folders, io.update]
 
@@ -116,7 +107,7 @@ fn compare(folder: Path, files: [cli.FileOrDash], options: Compare) -> u8 {
   // It writes no file, and makes no folder or lock.
   claim never uses files except [files.read]
 
-  measured = read_runs(files)
+  measured = measurements.read_runs(files)
   saved = store.load(folder, options.machine)
   bases = Set.of(options.bases)
 
@@ -126,38 +117,6 @@ fn compare(folder: Path, files: [cli.FileOrDash], options: Compare) -> u8 {
   comparison = report.comparison(saved, bases, measured)
   io.write_stdout(comparison.text)
   comparison.outcome.exit_code
-}
-
-// Gives each benchmark a run for each file that names it.
-fn read_runs(files: [cli.FileOrDash]) -> Map<Name, Runs> {
-  // They're sorted, so that their order doesn't even decide which mistake is reported.
-  sorted = files.sorted_by(file => file.text())
-  for at in 1..sorted.size {
-    if sorted[at].text() == sorted[at - 1].text() { fail FileProblem.repeated(source(sorted[at])) }
-  }
-
-  var measured = Map<Name, Runs>()
-  if files.is_empty() { add_runs(edit measured, none) }
-  for file in sorted { add_runs(edit measured, file) }
-
-  measured
-}
-
-fn add_runs(edit measured: Map<Name, Runs>, file: read cli.FileOrDash?) {
-  contents = io.reader_or_stdin(file?.path()).read_all()
-  found = input.parse(contents) catch e { fail FileProblem.refused(source(file), e) }
-  for benchmark, timings in found {
-    if edit measured.get(benchmark) is some(runs) {
-      runs.push(timings)
-    } else {
-      measured[benchmark] = [timings]
-    }
-  }
-}
-
-// What a message calls this input.
-fn source(file: read cli.FileOrDash?) -> Text {
-  if file?.file() is some(named) { named.text() } else { "standard input (-)" }
 }
 
 fn accept(folder: Path, benchmarks: Set<Name>, options: Accept) -> u8 {
@@ -202,7 +161,7 @@ fn main() -> u8 {
   run(options) catch e {
     message = match e {
       input.Problem(problem) => problem.message()
-      FileProblem(problem) => problem.message()
+      measurements.Problem(problem) => problem.message()
       store.Problem(problem) => problem.message()
       machine.Problem(problem) => problem.message()
       io.Error(error) => "{error}"
