@@ -2,19 +2,22 @@
 // change.stet's own claims use.
 part of change
 
+// Which timing differs among a change's runs: the position of its run, and its own in that run.
+pub data RunStray { run: Int, timing: Int }
+
 // Rule 2: if there's an alarm with a stray in the history, in a run or in both, a slowdown is named
-// without it. `run_stray` has the position of its run in place of a build's.
-pub fn alarm_holds_without_a_stray(
+// without it.
+pub fn change_is_slower_without_a_stray(
   clean: Series,
   disturbed: Series,
   stray: Stray,
   bases: Set<Name>,
   runs: Runs,
   disturbed_runs: Runs,
-  run_stray: Stray,
+  run_stray: RunStray,
 ) {
   proved require disturbed.covers_every_base(clean, stray), clean.has_each_build_once()
-  proved require differ_by(runs, disturbed_runs, run_stray)
+  proved require runs_differ_by(runs, disturbed_runs, run_stray)
   claim if verdict(disturbed, bases, disturbed_runs) is :judged(_, :slower) {
     verdict(clean, bases, runs) is :judged(_, :likely_slower | :slower)
   }
@@ -33,9 +36,9 @@ pub fn alarm_holds_without_a_stray(
   )
 }
 
-spec fn differ_by(runs: [Run], others: [Run], stray: Stray) -> Bool {
+spec fn runs_differ_by(runs: [Run], others: [Run], stray: RunStray) -> Bool {
   runs.size == others.size and every at in 0..runs.size {
-    run.differ_by_one(runs[at], others[at], if at == stray.build { stray.timing } else { -1 })
+    run.differ_by_one(runs[at], others[at], if at == stray.run { stray.timing } else { -1 })
   }
 }
 
@@ -44,22 +47,22 @@ spec fn differ_by(runs: [Run], others: [Run], stray: Stray) -> Bool {
 proof fn one_vote_is_lost_at_most(
   runs: [Run],
   others: [Run],
-  stray: Stray,
+  stray: RunStray,
   level: Int,
   deviation: Int,
   higher: Int,
   wider: Int,
 ) {
-  require differ_by(runs, others, stray), 0 <= level <= higher, 0 <= deviation <= wider
+  require runs_differ_by(runs, others, stray), 0 <= level <= higher, 0 <= deviation <= wider
 
-  spec is_deciding = 0 <= stray.build < others.size
-    and is_mostly_slow(others[stray.build], higher, 3 * wider)
-    and not is_surely_slow(others[stray.build], higher, 3 * wider)
+  spec is_deciding = 0 <= stray.run < others.size
+    and is_mostly_slow(others[stray.run], higher, 3 * wider)
+    and not is_surely_slow(others[stray.run], higher, 3 * wider)
   claim slow_runs(runs, level, deviation) + Int(is_deciding) >= slow_runs(others, higher, wider)
 
   if runs.size > 0 {
     last = runs.size - 1
-    timing = if last == stray.build { stray.timing } else { -1 }
+    timing = if last == stray.run { stray.timing } else { -1 }
     slow_timings_stay_slow(runs[last], others[last], timing, level, deviation, higher, wider)
     one_vote_is_lost_at_most(runs[..last], others[..last], stray, level, deviation, higher, wider)
   }
