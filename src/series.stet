@@ -2,8 +2,8 @@
 // parts in series/ have what's done with them.
 part series/builds, series/judging, series/base
 part series/recording, series/replacing, series/accepting, series/ceilings
-part specs/series
-part proofs/series, proofs/bases, proofs/replacing, proofs/strays
+part specs/series, specs/strays
+part proofs/series, proofs/strays, proofs/stray_lemmas, proofs/replacing
 
 import json { Json }
 import unicode
