@@ -7,14 +7,14 @@ The proofs cite these by number.
    has at least one letter or decimal digit, in any script. The invisible fillers that Unicode calls
    letters, such as U+3164, don't count.
 2. One stray timing never raises an alarm, whether it's in the history or in a run that's compared.
-   Any limit has some timing that tips it, so this is a margin: there's never an alarm for a slowdown
-   that isn't there without the stray. A stray can still make a verdict "slower?" or "unsure", and
-   can hide the first good build after a slowdown.
-3. One stray timing never tightens the reference. It never confirms an improvement unless five builds
-   show it without the stray, and never takes a corrected reference below the median that its builds
-   have without it. This is a margin too. A stray can decide whether those five are enough, and if
-   that improvement is then lost, the alarm stands. It can also shift a new reference as far as the
-   next build's median, and builds in between are then "slower?" until that's accepted.
+   Any limit has some timing that tips it, so this is a margin: there's never an alarm for a
+   slowdown that isn't there without the stray. A stray can still make a verdict "slower?" or
+   "unsure", and can hide the first good build after a slowdown.
+3. One stray timing never tightens the reference. It never confirms an improvement unless five
+   builds show it without the stray, and never takes a corrected reference below the median that its
+   builds have without it. This is a margin too. A stray can decide whether those five are enough,
+   and if that improvement is then lost, the alarm stands. It can also shift a new reference as far
+   as the next build's median, and builds in between are then "slower?" until that's accepted.
 4. A build counts once on a machine, however often I record it. Every command refuses a history file
    that lists one twice, until it's mended by hand.
 5. Timings from one machine never affect the results of another.
@@ -23,8 +23,8 @@ The proofs cite these by number.
    coarse timer keeps its allowance.
 7. A command that fails or is killed never loses or half-writes my history.
 8. `compare` writes nothing to the history folder, and works where that's read-only.
-9. A change is never blamed for a slowdown that its base already had. SLOWER and "slower?" take three
-   runs that are over 2% slower than the base's median.
+9. A change is never blamed for a slowdown that its base already had. SLOWER and "slower?" take
+   three runs that are over 2% slower than the base's median.
 10. After a replace, the build has just the new timings, and every other build has the timings that
     it had. Replacing again with the same input changes nothing.
 
@@ -50,11 +50,11 @@ The proofs cite these by number.
 
 **The reference**
 - A reference's five builds are the last five when it was set or accepted. Only later builds can
-  confirm a change from it, so a slowdown that covers most of a benchmark's first five builds becomes
-  part of its first reference.
-- Measuring those five again doesn't move it, unless that's with `--replace`. A correction counts any
-  reruns that the other four have by now, and an improvement is then judged against the corrected
-  reference.
+  confirm a change from it, so a slowdown that covers most of a benchmark's first five builds
+  becomes part of its first reference.
+- Measuring those five again doesn't move it, unless that's with `--replace`. A correction counts
+  any reruns that the other four have by now, and an improvement is then judged against the
+  corrected reference.
 - A reference's ceiling only falls when it's corrected, which it can do even if the level stays. So
   with few, noisy timings a real slowdown can exit with 3 for ever.
 - A slowdown can be "a reference kept from older timings" after reruns, as well as after
@@ -77,8 +77,8 @@ The proofs cite these by number.
 - `check` fails with 2 for a folder, machine or benchmark that has no history. Otherwise its exit
   code is the worst verdict's, where an alarm is worse than a doubt.
 - `compare` has a row for each benchmark in its files, sorted by the code points of the name. Its
-  remarks are in the same order. A row that's "learning" or "no base" shows no base, changes or noise.
-  A benchmark that the machine has never recorded is "learning (0 of 5)".
+  remarks are in the same order. A row that's "learning" or "no base" shows no base, changes or
+  noise. A benchmark that the machine has never recorded is "learning (0 of 5)".
 - A base's median is of all the timings that it has today, including reruns.
 - `compare` fails with 2, and prints no table, if the machine's history is missing or refused, if
   `record` would refuse a file, if a file name or `-` is written twice, or if no benchmark of the

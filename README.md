@@ -1,37 +1,38 @@
 # Benchmark Creep Watch
 
-`creepwatch` keeps benchmark history for each machine, and catches both sudden slowdowns and the
-slow creep that comparing neighboring runs would miss. It compares each build with an anchored
-reference, which confirmed improvements lower and only a written acceptance raises.
+A program that gets 1% slower every week never fails a comparison with its previous build.
+`creepwatch` is a command that catches that slow creep, and sudden slowdowns too. You give it your
+benchmarks' timings after each build. It keeps a history for each machine, learns how noisy each
+benchmark is, and compares every build with a fixed time, called the reference. A confirmed
+improvement lowers the reference, and only you can raise it, by accepting a slowdown with a reason.
 
-## Using it
-Build it with `stet build`, and put tmp/main on your PATH as `creepwatch`.
+## Recording builds
+Run `stet build`, and put tmp/main on your PATH as `creepwatch`. The examples below follow on from
+each other, so run them in order, in an empty folder.
 
-After each build, give `record` a line for each benchmark: its name, and at least three timings in
-`ns`, `us`, `ms` or `s`. It reads a file, or standard input. Here, five steady builds are followed by
-five that are each 1% slower:
+After each build, give `record` a line for each benchmark. A line has the benchmark's name and at
+least three timings, each with the unit `ns`, `us`, `ms` or `s`. Those timings are called a run.
+`record` reads a file or standard input, and refuses all of it if there's a mistake. It prints its
+verdicts, and `check` prints them again later.
 
+Here, five steady builds are followed by five that are each 1% slower:
 ```sh
 build=0
 for ms in 100 100 100 100 100 101 102 103 104 105; do
   build=$((build + 1))
-  echo "sort ${ms}ms ${ms}ms ${ms}ms" | creepwatch record --machine ci --build b$build
+  echo "sort ${ms}ms ${ms}ms ${ms}ms" | creepwatch record --machine ci --build b$build > /dev/null
 done
+creepwatch check
 ```
-The last one prints:
-```
+```text
 machine ci
 benchmark  build   median  reference  change  noise  verdict
 sort       b10    105.0ms    100.0ms   +5.0%   0.0%  SLOWER
 
 sort: 100.0ms -> 104.0ms (+4.0%), a drift over builds b6 to b10. Fix it, or accept it.
 ```
-```sh
-creepwatch check                      # the verdicts again, for each machine
-creepwatch accept sort --machine ci --reason "the sort is stable now"
-creepwatch history sort --machine ci  # every build, and every reference with its reason
-```
-The history is in .creepwatch/MACHINE.json, or in the folder that `--data` names.
+The history is saved in .creepwatch/MACHINE.json, or in the folder that `--data` names. Both
+commands exit with the code of their worst verdict.
 
 | Exit code | Verdict | Meaning |
 |-|-|-|
@@ -44,17 +45,34 @@ The history is in .creepwatch/MACHINE.json, or in the folder that `--data` names
 A CI job shouldn't ignore exit 3. "slower?" never becomes an alarm just by lasting, so a real
 slowdown can stay there until it's fixed or accepted.
 
-## Replacing a build's bad timings
-Recording a build again adds to its timings. If they were wrong, as with the wrong flags or on a busy
-machine, give `record` the option `--replace`:
+## Accepting a slowdown
+If a benchmark is SLOWER or "slower?" for a good reason, `accept` makes the slowdown's level its new
+reference. The reason must have a letter or a digit.
 ```sh
-echo "sort 101ms 100ms 102ms" | creepwatch record --replace --machine ci --build b6
+creepwatch accept sort --machine ci --reason "a stable sort"
+```
+```text
+sort: reference raised, 100.0ms -> 104.0ms (+4.0%), for a drift over builds b6 to b10: a stable sort
+```
+`creepwatch history sort --machine ci` then lists every build, and every reference with its reason.
+
+## Replacing a build's bad timings
+Recording a build again adds to its timings, unless it has that very run, which is then ignored as a
+retry. If they were wrong, as with the wrong flags or on a busy machine, give `record` the option
+`--replace`:
+```sh
+echo "sort 103ms 104ms 105ms" | creepwatch record --replace --machine ci --build b10
+```
+```text
+machine ci
+benchmark  build   median  reference  change  noise  verdict
+sort       b10    104.0ms    104.0ms    0.0%   0.0%  steady
 ```
 - **For each benchmark in the input,** this run takes the place of all the build's timings, reruns
   included. The build keeps its position, and other benchmarks keep their timings. A benchmark that
   doesn't have the build yet records it as usual.
-- **It's never a retry,** and doing it twice is the same as doing it once. A run that was thrown away
-  is forgotten, and counts as new if it's recorded later.
+- **It's never a retry,** and doing it twice is the same as doing it once. A run that was thrown
+  away is forgotten, and counts as new if it's recorded later.
 - **The reference follows,** if the one in force is a first or a lowered one, and the build is among
   the five that it was made from. It falls to the highest that one changed timing could take their
   median, so that a stray one can't tighten it. Its ceiling falls to the highest that two could.
@@ -62,25 +80,27 @@ echo "sort 101ms 100ms 102ms" | creepwatch record --replace --machine ci --build
   and those no longer in force, stay as they are.
 - **It never raises the reference or its ceiling.** Each stays if it's lower already. Later builds
   can then show a slowdown, which you can `accept` with a reason.
-- **The noise** isn't relearned until the next new build.
+- **The noise** and its ceiling aren't relearned until the next new build.
 
-The benchmark is then judged as after any record, which may confirm an improvement. The output and
-the exit codes are `record`'s, and input with a mistake is refused whole.
+The benchmark is then judged as after any record, which may confirm an improvement. The noise and
+the ceilings are explained under "How it decides".
 
 ## Judging a change before it's merged
-`creepwatch compare [FILE...] -m MACHINE [--base BUILD]...` judges one change against that machine's
-history. It records nothing, so the history folder can be read-only. Each file is a separate
-measurement, in `record`'s format, and gives a run to each benchmark that it names. `-`, or no file,
-is standard input.
+`compare` judges one change against a machine's history. It records nothing, so the history folder
+can be read-only. Each file that you give it is a separate measurement, in `record`'s format, and
+has a run for each benchmark that it names. With `-`, or no file, it reads standard input.
+```sh
+echo "sort 119ms 120ms 121ms" > run1
+echo "sort 121ms 122ms 123ms" > run2
+echo "sort 117ms 118ms 119ms" > run3
+creepwatch compare run1 run2 run3 --machine ci --base b10
 ```
-$ creepwatch compare run1 run2 run3 --machine ci --base b14
+```text
 machine ci
 benchmark  base  runs   median  vs-base  vs-reference  noise  verdict
-parse      b14      3  12.00ms     0.0%        +20.0%   0.0%  steady
-sort       b14      3  120.0ms   +19.4%        +20.0%   1.7%  SLOWER
+sort       b10      3  120.0ms   +15.4%        +15.4%   0.0%  SLOWER
 
-parse: was already slower at b14.
-sort: 100.5ms -> 120.0ms (+19.4%), slow in 3 of 3 runs.
+sort: 104.0ms -> 120.0ms (+15.4%), slow in 3 of 3 runs.
 ```
 - **The base** is the build that the change started from. Each benchmark takes the first `--base`
   that it has timings for, so you can list ancestors. With no `--base`, it takes its latest build.
@@ -90,6 +110,8 @@ sort: 100.5ms -> 120.0ms (+19.4%), slow in 3 of 3 runs.
   of the reference's ceiling and the highest that one timing could take the base's median.
 - **A run is slow** if its median is over 2% and over three deviations slower than the baseline.
 - **`median`** is the median of the runs' medians, and `vs-base` and `vs-reference` are its changes.
+- **"Was already slower"** is said of a change that passes, if its base is slow against its
+  reference.
 
 The first verdict that fits applies. The exit code is the worst verdict's, or 2 for a mistake.
 
@@ -103,6 +125,7 @@ The first verdict that fits applies. The exit code is the worst verdict's, or 2 
 | faster? | 0 | The base's median is over 2% and over three deviations slower than more than half of the runs' medians. |
 | steady | 0 | Otherwise. |
 
+### A CI job
 This CI job adds a run on each exit 3, up to five. It takes builds to be named by their commits, and
 `run_benchmarks` to print the timings.
 ```sh
@@ -131,24 +154,18 @@ began. A full clone has that, but `git clone --depth 1`, which many CI services 
 job can't find where the change began, it exits with 2 before measuring. To mend such a clone, run
 `git fetch --unshallow origin '+refs/heads/*:refs/remotes/origin/*'` first.
 
-`compare` has limits:
-- Small creep is left to `record`. A change that's within 2% or three deviations passes, however
-  many came before it.
-- Undoing an improvement that isn't confirmed yet can pass, since the reference is still the old one.
-- An erratic base can hide a slowdown, if its median came out slow, or keep it at "slower?", if one
-  timing could take it there. Recording another run of the base can settle that.
-
 ## How it decides
 - **A build** counts as the median of its timings. Without `--replace`, recording it again adds to
   those timings. A run that it has already is ignored as a retry, and `record` says so on standard
   error.
 - **The first reference** is the median of the first five builds.
-- **Noise** is a standard deviation, learned from the last 40 builds. It follows how their medians
-  change from one build to the next. Before the fortieth build, the spread within a run can widen it
-  too. With a coarse timer, it's enough to allow for one tick. A change of up to 2% is always
-  ignored, but small changes add up against the reference.
+- **Noise** is a standard deviation, or "deviation" for short, learned from the last 40 builds. It
+  follows how their medians change from one build to the next. Before the fortieth build, the spread
+  within a run can widen it too. With a coarse timer, it's enough to allow for one tick. A change of
+  up to 2% is always ignored, but small changes add up against the reference.
 - **The ceilings** are limits on how high the noise and the reference could be if any one timing
-  were different. They're near the noise and the reference, unless builds are few or erratic.
+  were different. They keep a stray timing, which is one that's wrong by any amount, from raising an
+  alarm. They're near the noise and the reference, unless builds are few or erratic.
 - **A slowdown** is named when 3 of the last 4 builds are over three deviations slower than the
   reference, or 8 of the last 10 are over two, and the latest is over two. It's confirmed, as an
   alarm, if that also holds by the ceilings, and no one timing is the deciding vote.
@@ -157,6 +174,8 @@ job can't find where the change began, it exits with 2 before measuring. To mend
 - **An improvement** is confirmed when five builds in a row are over two deviations faster, by the
   noise's ceiling. If one timing could spoil that, it takes six. The median of the last five becomes
   the reference.
+- **A slowdown's level** is the median of the slow builds among the last five since the reference
+  was set. Slow here means by over two deviations.
 - **A step** names one build, and **a drift** a range. The range is an estimate. Several steps are
   reported as one drift that covers them all, and a step that's small beside the noise as a short
   drift.
@@ -165,6 +184,7 @@ job can't find where the change began, it exits with 2 before measuring. To mend
   slowdown's level isn't slow against their median. Slow means by over 2% and over three deviations.
   It happens when timings that were too fast are replaced, and `accept` ends it.
 
+## Limits
 Too much noise hides a slowdown, which can happen in these ways:
 - **Erratic medians.** If they jump about in many of the last 40 builds, that's learned as noise
   once there's no sign of a slowdown. So an erratic slowdown that's reverted can pass when it lands
@@ -173,119 +193,98 @@ Too much noise hides a slowdown, which can happen in these ways:
 - **A coarse timer.** A slowdown of one tick passes. Round timings count as a coarse timer's, if
   nearly all of those in the last 40 builds are multiples of one time.
 
-## What's proved
-The proofs are about a history in memory, and calls that return. Two gaps apply throughout:
-- Reading the command line and the timings, choosing between a record and a replacement, printing a
-  report and exiting with its code are only tested.
-- The rules measure in deviations, and so take the noise as it was learned. Apart from one limit
-  under "Lasting slowdowns", that the noise and its ceiling aren't too large is only tested.
+It can also complain when nothing has changed:
+- **Builds that fall at two levels,** as with two kinds of runner, aren't learned as noise, and can
+  raise false alarms.
+- **A large, noisy suite** often exits with 3, since that only takes a doubt about one benchmark.
 
-Below, a build or a timing is only "slower" or "faster" if that's by over 2% as well.
-
-**The reference**
-- Neither recording nor replacing raises a reference, by however little. Only `accept` does, and
-  only with a reason that has a letter or a digit.
-- A benchmark can be accepted exactly when it's SLOWER or "slower?". The new reference is the median
-  of the slow builds among the last five since the old one was set. Slow means by over two
-  deviations. Accepting changes no build, no noise and no other benchmark.
-- A reference that recording sets is the median of the last five builds. Three of them have each
-  matched or beaten it with two timings.
-- Recording confirms an improvement exactly when the last five builds all came after the reference,
-  and are over two deviations faster, by the noise's ceiling. If one timing could spoil that, it
-  takes six.
-- A new reference's ceiling is no higher than its builds could reach with one timing changed. That
-  means three of its five builds, or at least two for an accepted one. It can still be high enough to
-  keep a real slowdown at "slower?".
-
-**Stray timings**
-- A slowdown takes three of the last ten builds, all since the reference was set, that each have two
-  slower timings.
-- If a benchmark is SLOWER, it would be SLOWER or "slower?" whatever any one timing in its history
-  had been. The exception is that a stray can hide the first good build after a slowdown.
-- If an improvement is confirmed, five of the last six builds would still be over two deviations
-  faster than the old reference, whatever any one timing had been.
-- Those two rules hold through each record, replacement and accept, until the stray decides whether
-  a new reference is set, or whether a run is ignored as a retry. Nothing is proved about that stray
-  afterwards.
-- A correction never lowers a reference below the median that its five builds would have, whatever
-  any one timing had been.
-- A stray can still lower the reference in two ways. It can decide whether five fast builds are
+A reference can end up where you don't expect it:
+- **After a partial fix,** `accept` takes the slowdown's level, and not the latest build's. With a
+  reference of 100ms and builds of 200ms, 200ms, 200ms and 110ms, it sets 200ms. That level can also
+  lag a drift, and a drift that goes on raises a new alarm.
+- **An accepted level outlives its timings.** It stays even if you replace the builds that it came
+  from.
+- **A stray timing can still lower it** in two ways. It can decide whether five fast builds are
   enough, and it can shift a new reference as far as another of its builds' medians. Replacing the
   stray doesn't raise the reference again.
+- **Its ceiling** can be high enough to keep a real slowdown at "slower?".
 
-**Builds**
-- After a record without `--replace`, each benchmark in the input has its run under that build, and
-  the other benchmarks are unchanged. Within a benchmark, every earlier run is kept and nothing else
-  is added.
-- A history that was loaded lists each build once, and recording and replacing keep it so.
+Names and history files are mostly taken as they're written:
+- **Names that look the same can differ.** A byte order mark inside joined input, as from `cat a b`,
+  or another spelling of an accent, makes a second benchmark that looks like the first.
+- **An edited history can silence an alarm.** A file is refused if it belongs to another machine, if
+  it lists a build of a benchmark twice, if its reference rises without an acceptance, or if a saved
+  reason is blank. Its references and their ceilings are taken on trust, and so is its noise until
+  the next new build.
 
-**Replacing a build**
-- In each benchmark in the input, the build has just the new run, and keeps its position. The other
-  builds and the other benchmarks are unchanged.
-- Replacing twice leaves a benchmark's history as replacing once does. Replacing a build that it
-  doesn't have is the same as recording it, and otherwise the noise and its ceiling are unchanged.
-- The reference in force and its ceiling are corrected exactly as described above, so neither rises,
-  and no earlier one changes. Three of its five builds have each matched or beaten a lowered level
-  with two timings. An improvement is then confirmed by the same rule as for any record.
+`compare` has limits of its own:
+- Small creep is left to `record`. A change that's within 2% or three deviations passes, however
+  many came before it.
+- Undoing an improvement that isn't confirmed yet can pass, since the reference is still the old
+  one.
+- An erratic base can hide a slowdown, if its median came out slow, or keep it at "slower?", if one
+  timing could take it there. Recording another run of the base can settle that.
 
-**Lasting slowdowns**
-- A benchmark is SLOWER or "slower?" if its last three builds are each over three deviations slower,
-  or its last eight over two. Only builds since the reference was set count.
-- It's SLOWER if they're that slow by the ceilings too, and no one timing could change that: either
-  each has a slow timing to spare, or the build before them is that slow as well.
-- A slowdown names no build exactly when it's "a reference kept from older timings", as described
-  above. Printing those words is only tested.
-- The noise doesn't rise while a benchmark is "unsure", "slower?" or SLOWER. Its ceiling doesn't rise
-  during an alarm, and a new build never leaves it higher than if it were learned afresh.
-- Noise that's learned from 39 builds or more has a limit, however their timings spread. If most of
-  their medians are within some step of the one before, it's at most 2.5 times that step, or else
-  it's the allowance for a coarse timer. Steps are in logarithms. Working those out, and the
-  allowance, are only tested.
-- A machine's report has the exit code 1 exactly when one of its benchmarks has an alarm, and 0
-  exactly when none is SLOWER, "slower?" or "unsure". What makes one unsure, choosing the
-  benchmarks and combining machines are only tested.
-- Once a benchmark has a reference, its verdict and its exit code agree with the first table above.
+## What's proved
+Stet's compiler proves these rules for every history in memory, and every call that returns. They
+measure in deviations, so they take the noise as it was learned. `stet prove --list-claims` prints
+their exact terms.
 
-**Comparing a change**
-- `compare` uses files only to read them.
-- SLOWER and "slower?" take three runs in which most timings are over 2% slower than the base's
-  median.
-- A benchmark's base, reference, noise and verdict are the ones that are described above.
-- If a change is SLOWER, it would be SLOWER or "slower?" whatever one timing in its runs and one in
-  the history had been, for any base. That stops where the rules under "Stray timings" do, so a stray
-  that decides whether an improvement is confirmed also decides whether undoing it is an alarm.
-- The report has the exit code 1 exactly when a benchmark is SLOWER, and 0 exactly when each is
-  learning, steady or "faster?". In a row that has a base, the verdict is one that goes with its exit
-  code. Gathering the runs and the bases from the command line, the refusals, the rest of the table
-  and the remarks are only tested.
+- **Only you can raise a reference.** Recording and replacing never do. `accept` works exactly when
+  a benchmark is SLOWER or "slower?". It saves your reason and the slowdown's level, and changes no
+  build, no noise and no other benchmark.
+- **Only a confirmed improvement or a correction lowers it,** exactly as described above. A new
+  reference's ceiling is no higher than its builds could reach with one timing changed. That means
+  three of its five, or at least two for an accepted one.
+- **A lasting slowdown is reported,** however slowly it came. Lasting means that the last three
+  builds since the reference was set are over three deviations slower, or the last eight are over
+  two, and over 2% either way. It's SLOWER if they're that slow by the ceilings too, and either each
+  has a slow timing to spare or the build before them is as slow. It names no build exactly when
+  it's "a reference kept from older timings".
+- **The noise doesn't rise** while a benchmark is "unsure", "slower?" or SLOWER, nor its ceiling
+  during an alarm. From the fortieth build, if most medians are within some step of the one before,
+  the noise is at most 2.5 times that step, or else it's the allowance for a coarse timer.
+- **One stray timing raises no alarm.** A slowdown takes three of the last ten builds, each with two
+  slower timings. A benchmark or a change that's SLOWER would be SLOWER or "slower?" whatever any
+  one timing had been. The exception is that a stray can hide the first good build after a slowdown.
+- **One stray timing invents no improvement.** If one is confirmed, five of the last six builds
+  would be fast whatever any one timing had been. Nor does a stray take a corrected reference below
+  the median that its builds would have.
+- **Recording loses no run,** and adds only the runs that you gave it. A build is listed once.
+- **Replacing changes no other build's timings,** and leaves the build in its place with just the
+  new run. Doing it twice is the same as doing it once.
+- **`compare` only reads files,** and its base, reference, noise and verdict are the ones described
+  above. It only blames a change that has three runs over 2% slower than its base's median.
+- **A machine's report has the exit code of its worst verdict,** as the two tables give it.
+- **A file is only ever written by an all-or-nothing update,** which Stet's library provides.
 
-**Saving**
-- A file is only ever written by the library's all-or-nothing update. That a command saves all of
-  its benchmarks in one such update is only tested.
-
-## What's checked at run time
-A new reason must have a letter or a digit, and a saved one can't be blank. A history file is refused
-if it belongs to another machine, if it lists a build of a benchmark more than once, or if its
-reference rises without an acceptance. The rest is taken on trust, so editing a file's noise, its
-ceilings or a reference's level can silence an alarm.
+The proofs about alarms and improvements follow a stray timing until it decides whether a reference
+is set, or whether a run is ignored as a retry, and say nothing about it afterwards. So a stray that
+decides whether an improvement is confirmed also decides whether undoing it is an alarm.
 
 ## What's only tested
-- That machines don't affect each other. Each has its own file, and is judged by itself.
-- That the noise is a good estimate and its ceiling is near it, the rules when some of the builds
-  aren't slow (3 of 4, and 8 of 10), and the range of builds. In seeded trials, noise alone names a
-  slowdown in at most 3 of 100 histories of 100 builds.
-- That from the fortieth build, a lasting slowdown of over 5% is reported in medians with 0.5% of
-  jitter, however the timings spread, and that a history saved with too much noise recovers at its
-  next new build.
-- That a coarse timer keeps its allowance, and that round timings from a finer one lose theirs.
-- That a large step keeps its alarm. In seeded trials with about 2% of noise, a step of 20% to 30% is
-  SLOWER at every build from b31 to b60. While builds are few, it may go back to "slower?".
-- Reading timings, passing them and the history between the commands and the file, and the output,
-  including the count of ignored runs, and that a replacement reports none.
-- That a save is all or nothing through kills, power cuts and failing disks, and that commands can
-  run at the same time.
-- That `compare` works on a read-only history, that the order of its files doesn't matter, and the
-  CI job above, in full and shallow clones.
-- Size. A history of two million timings is 33 MB, and a record on it takes about 0.2 s and 170 MB,
-  with or without `--replace`.
-  Comparing 1,000 runs with it, given 20,000 bases, takes about 0.3 s and 120 MB.
+- **Input and output** are only tested. That covers reading the command line and the timings,
+  passing them and the history between the commands and the file, choosing the benchmarks, combining
+  machines, printing reports and remarks, counting ignored runs, and exiting with the report's code.
+  It also covers `compare`'s refusals, its indifference to the order of its files, the examples
+  above, and the CI job in full and shallow clones.
+- **Saving** is tested through kills, power cuts and failing disks, and with commands that run at
+  the same time. Tests also show that a command saves all of its benchmarks at once, that `compare`
+  works on a read-only history, and that machines don't affect each other.
+- **The noise** is only tested to be a good estimate, with a ceiling that's near it. The same goes
+  for working out the steps between medians, which are in logarithms, and for the allowance that a
+  coarse timer keeps and round timings from a finer one lose. A history that was saved with too much
+  noise is tested to recover at its next new build.
+- **Mixed builds,** where only 3 of 4 or 8 of 10 are slow, are only tested. So are what makes a
+  benchmark "unsure", and the range of builds that a slowdown names.
+- **False alarms** are measured in seeded trials, where noise alone names a slowdown in at most 3 of
+  100 histories of 100 builds. That comes from those trials and isn't a bound, so you may see more.
+- **Real slowdowns** are tried in the same way. From the fortieth build, a lasting one of over 5% is
+  reported in medians with 0.5% of jitter, however the timings spread. In about 2% of noise, a step
+  of 20% to 30% is SLOWER at every build from b31 to b60, though it may go back to "slower?"
+  earlier.
+- **Large histories** are tested too. One of two million timings is 33 MB, and a record on it takes
+  about 0.2 s and 170 MB, with or without `--replace`. Comparing 1,000 runs with it, given 20,000
+  bases, takes about 0.3 s and 120 MB.
+
+NOTES.md has the finer rules, and AGENTS.md says where things are in the code.
