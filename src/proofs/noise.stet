@@ -179,6 +179,8 @@ proof fn smooth_changes_spread_little(changes: [Int], step: Int) {
 
   spec distances = deviations(changes, changes)
   near_changes_are_counted(changes, distances, rank.middle(changes), step)
+
+  // Most of the distances are within twice the step, so their middle one is too.
   middle_is_among_most(distances, 0, 2 * step)
 }
 

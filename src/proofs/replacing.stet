@@ -44,7 +44,6 @@ pub fn replacing_keeps_a_stray_covered(
   if not clean.references.is_empty() {
     last = clean.references.size - 1
     at = clean.builds.find_where(build => build.name == build_name)
-    prove at == disturbed.builds.find_where(build => build.name == build_name)
     correction_is_covered(
       next_clean.builds,
       next_disturbed.builds,

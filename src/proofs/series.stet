@@ -67,8 +67,6 @@ proof fn slow_builds_vote(builds: [Build], times: [Timing], yardstick: Yardstick
     if is_mostly_slow(all_timings(build), level, 3 * yardstick.noise) {
       judge.is_slower(times[at], level, 3 * yardstick.noise)
     }
-  } by {
-    slow_median(build, times[at], level, 3 * yardstick.noise)
   }
 
   // The same holds for the sustained rule.

@@ -125,6 +125,8 @@ pub fn alarm_holds_without_a_stray(clean: Series, disturbed: Series, stray: Stra
     -1,
     lowest,
   )
+
+  // The alarm outlasts forgiving the stray, and the clean builds are no faster than that.
   prove yardsticks.lenient.shows_slowdown(forgiven)
   proof judge.slowdown_stays(yardstick, yardsticks.lenient, voters, forgiven)
   prove yardstick.shows_slowdown(voters)

@@ -146,8 +146,6 @@ fn is_kept_from_older_timings(basis: [Build], yardstick: Yardstick, level: Timin
   prove every at, build in basis {
     is_mostly_slow(all_timings(build), yardstick.reference, 3 * yardstick.noise)
       == judge.is_slower(times[at], yardstick.reference, 3 * yardstick.noise)
-  } by {
-    slow_median(build, times[at], yardstick.reference, 3 * yardstick.noise)
   }
 
   remeasured = Yardstick { ..yardstick, reference: run.median(times) }
